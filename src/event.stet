@@ -1,4 +1,5 @@
 // What the provider's feed can say.
+import json { Json }
 
 // The upper limit is the largest integer that every JSON reader keeps exactly.
 pub const max_seq = (1 << 53) - 1
@@ -28,6 +29,8 @@ pub type Action =
   | substitution(Substitution)
   | lineup(Solo)  // This names a starter, who might otherwise appear in no event.
   | other         // A corner or the final whistle, say. It only shows how far the match has run.
+
+pub Action is Json { tag = :member("type") }
 
 pub data Solo { player: PlayerId }
 pub data Goal { scorer: PlayerId, assist: PlayerId? = none }

@@ -1,0 +1,53 @@
+// The data provider's API, as README.md describes it.
+import error
+import json { Json, RawJson }
+import ./event { Action, Event, MatchId, Minute, Play, Seq }
+
+// Each event is decoded apart from the others, so that a bad one doesn't spoil its page.
+data Page is Json { events: List<RawJson> }
+
+data Numbered is Json { seq: Seq }
+data Typed { kind: Text }
+Typed is Json { kind as "type" }
+data Retraction is Json { retracts: Seq }
+data Setting { match_id: MatchId, minute: Minute }
+Setting is Json { match_id as "match" }
+
+const kinds_with_players: List<Text> = ["pass", "shot", "goal", "foul", "substitution", "lineup"]
+
+// Returns a page's events by their numbers. If it has a number twice, the first is kept.
+fn parse_page(body: [u8]) -> Map<Seq, Event> fails error.Error {
+  page = json.decode<Page>(body) catch e { fail error.other("the provider's page is bad: {e}") }
+  var events = Map<Seq, Event>()
+  for raw in page.events {
+    // If this was meant to have a number, that shows up as a gap, and is asked for again.
+    Numbered { seq } = raw.decode<Numbered>() catch e {
+      Log.line("skipped an event with no sequence number: {e}")
+      continue
+    }
+
+    if events.has(seq) { continue }
+    events[seq] = parse_event(seq, raw) catch e {
+      Log.line("event {seq} can't be read: {e}")
+      Event.unreadable
+    }
+  }
+
+  events
+}
+
+fn parse_event(seq: Seq, raw: RawJson) -> Event {
+  Typed { kind } = raw.decode<Typed>()
+  if kind == "retraction" {
+    Retraction { retracts } = raw.decode<Retraction>()
+    if retracts >= seq {
+      fail error.other("it retracts {retracts}, which isn't earlier")
+    }
+
+    return :retraction(retracts)
+  }
+
+  Setting { match_id, minute } = raw.decode<Setting>()
+  action = if kinds_with_players.has(kind) { raw.decode<Action>() } else { Action.other }
+  :play(Play { match_id, minute, action })
+}
