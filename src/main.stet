@@ -1,6 +1,7 @@
 // Reads a provider's feed of football events, and serves each player's statistics.
 // NOTES.md lists the rules that must always hold, and README.md says what checks each.
 
+import client
 import cores
 import settings
 import system
@@ -8,15 +9,18 @@ import server/auth
 import server/config
 import server/http
 import server/saved_state
+import ./ingest
+import ./provider { Provider }
 import ./routes
 import ./state { database }
 
 fn add_routes(edit router: http.Router<()>) {
   routes.add_routes(edit router)
+  ingest.add_tasks(edit router)
   router.health("/healthz", () => true)
 }
 
-// HOSTS lists the names that the server answers to, and DATA is the folder for its data.
+// README.md lists the settings.
 fn main() {
   system.private_file_modes()  // so that this machine's other users can't read what it saves
   host = settings.host("HOST") else "127.0.0.1"
@@ -25,17 +29,20 @@ fn main() {
 
   // Check the settings first, since opening the data may upgrade it, and that can't be undone.
   http_config.validate(host)
+  provider = Provider.from_settings()
   with saved_state.Store = database.open() {
     cores.each(config.core_count(port), _ => {
-      http.serve(
-        host,
-        port,
-        http_config,
-        auth.no_sign_in,
-        http.coded_errors,
-        add_routes,
-        store: database.upkeep(),
-      )
+      with settings.Given = settings.give(provider), Http = client.new_pool() {
+        http.serve(
+          host,
+          port,
+          http_config,
+          auth.no_sign_in,
+          http.coded_errors,
+          add_routes,
+          store: database.upkeep(),
+        )
+      }
     })
   }
 }

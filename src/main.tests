@@ -1,10 +1,82 @@
 // These tests run the real server on a simulated network, disk and clock.
-import server/scenarios { anonymous }
+import server/scenarios {
+  Peers, anonymous, becomes_true, checkpoint, consistently, peer_address, power_loss,
+  set_disk_fault, set_peer, start, wait,
+}
+import ./fake_provider { FakeProvider, pass }
 
-with scenarios
+with scenarios, Peers = FakeProvider.new()
+
+fn with_server(scene: fn()) {
+  scenarios.run(main, settings: ["FEED_URL={peer_address("provider")}"], scene)
+}
+
+fn applied_through() -> Int { anonymous().get("/feed").int_at("applied_through") }
+
+fn catches_up(seq: Int, time: Duration = 2s) -> Bool {
+  becomes_true(time, () => applied_through() == seq)
+}
 
 test "a new server has applied nothing" {
-  scenarios.run(main, () => {
+  with_server(() => {
     expect anonymous().get("/feed").body == `{"applied_through":0,"held":0,"gap":null}`
+  })
+}
+
+test "the live feed is followed, and its position survives a power loss" {
+  with_server(() => {
+    Peers.publish([pass(1, "ann"), pass(2, "bo")])
+    expect catches_up(2)
+
+    set_peer("provider", :down)
+    power_loss()
+    start([])
+    expect applied_through() == 2
+
+    Peers.publish([pass(3, "ann")])
+    set_peer("provider", :ok)
+    expect catches_up(3, 10s)
+  })
+}
+
+test "the feed is picked up soon after the provider's trouble ends" {
+  with_server(() => {
+    set_peer("provider", each(:down, :stall, :status(500), :status(401)))
+    Peers.publish([pass(1, "ann")])
+    wait(2m)
+    expect applied_through() == 0
+    set_peer("provider", :ok)
+    expect catches_up(1, 16s)
+  })
+}
+
+test "events that couldn't be saved are read again" {
+  with_server(() => {
+    set_disk_fault(:full)
+    Peers.publish([pass(1, "ann")])
+    expect consistently(5s, () => applied_through() == 0)
+    set_disk_fault(:ok)
+    expect catches_up(1, 16s)
+  })
+}
+
+test "a wildly wrong number doesn't hide the events that follow it" {
+  with_server(() => {
+    Peers.keep_sending(1_000_000_000, pass(1, "ann"))
+    wait(2s)
+    Peers.publish([pass(1, "ann"), pass(2, "bo")])
+    expect catches_up(2)
+    expect anonymous().get("/feed").int_at("held") == 1
+  })
+}
+
+test "the provider's token goes to the provider, and not to the log" {
+  with_server(() => {
+    scenarios.kill()
+    since = checkpoint()
+    start(["FEED_TOKEN=a-token-for-the-feed"])
+    set_peer("provider", :status(401))
+    wait(2s)
+    expect since.places_reached("a-token-for-the-feed") == [:peer("provider")]
   })
 }

@@ -1,7 +1,26 @@
 // The data provider's API, as README.md describes it.
 import error
 import json { Json, RawJson }
+import settings
+import web
 import ./event { Action, Event, MatchId, Minute, Play, Seq }
+
+// The most events that are asked for in one call.
+pub const page_size = 500
+
+pub type Provider { api: web.Client }
+
+pub fn Provider.from_settings() -> Provider {
+  url = settings.url("FEED_URL") else fail settings.invalid("FEED_URL", "it isn't set")
+  var api = web.Client { site: web.site(url), timeout: 5s }
+  if settings.has("FEED_TOKEN") { api.auth = web.bearer_from_env("FEED_TOKEN", url) }
+  Provider { api }
+}
+
+// Reads the live feed, which may leave events out, repeat them or send them out of order.
+pub fn Provider.live(self, after: Int) -> Map<Seq, Event> {
+  parse_page(@api.get("/live?after={after}&limit={page_size}").body)
+}
 
 // Each event is decoded apart from the others, so that a bad one doesn't spoil its page.
 data Page is Json { events: List<RawJson> }

@@ -1,0 +1,56 @@
+// A fake of the data provider, and the events that tests have it publish.
+import json
+import server/scenarios { FakeResponse, PeerRequest, Peers }
+
+pub shared type FakeProvider {
+  published: List<Text> = [],  // Event n is at n - 1.
+  dropped: Set<Int> = Set(),   // The live feed leaves these out.
+  repeats: List<Text> = [],    // The live feed sends these on every page.
+}
+
+pub fn FakeProvider.new() -> FakeProvider { FakeProvider {} }
+
+// Gives each event the next number.
+pub fn FakeProvider.publish(edit self, events: [Text]) {
+  for event in events { @published.push(numbered(@published.size + 1, event)) }
+}
+
+pub fn FakeProvider.drop_from_live(edit self, seqs: [Int]) { @dropped.extend(seqs) }
+
+pub fn FakeProvider.keep_sending(edit self, seq: Int, event: Str) {
+  @repeats.push(numbered(seq, event))
+}
+
+pub FakeProvider is Peers {
+  fn respond(edit self, request: PeerRequest) -> FakeResponse {
+    var events = List<Text>()
+    match request.route {
+      ["GET", "live"] => {
+        for seq in number(request, "after") + 1..=@published.size {
+          if events.size == number(request, "limit") { break }
+          if not @dropped.has(seq) { events.push(@published[seq - 1]) }
+        }
+
+        events.extend(@repeats)
+      }
+      else => return FakeResponse { status: 404 }
+    }
+
+    FakeResponse { body: `{"events":[` + events.join(",") + "]}" }
+  }
+}
+
+fn number(request: PeerRequest, name: Str) -> Int {
+  request.query.get(name)?.to_int() else panic("the query has no {name}")
+}
+
+fn numbered(seq: Int, event: Str) -> Text { "\{\"seq\":{seq},{event[1..]}" }
+
+// Every play is in the match "derby".
+fn play(kind: Str, minute: Int) -> json.Writer {
+  json.object().put("type", kind).put("match", "derby").put("minute", minute)
+}
+
+pub fn pass(minute: Int, player: Str) -> Text {
+  play("pass", minute).put("player", player).finish()
+}

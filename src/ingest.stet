@@ -1,0 +1,54 @@
+// Brings the provider's events into the ledger.
+import backoff
+import error
+import settings
+import tasks
+import server/http
+import server/rules
+import ./event { Event, Seq }
+import ./provider { Provider }
+import ./state { database }
+
+const poll_interval = 500ms
+const longest_retry_delay = 10s
+
+// The most events that one change saves or applies, since other changes wait for it.
+const batch_size = 500
+
+pub fn add_tasks(edit router: http.Router<()>) { router.background(() => follow_live_feed()) }
+
+fn follow_live_feed() {
+  var failures = 0
+  loop {
+    pause = {
+      has_advanced = poll()
+      failures = 0
+      if has_advanced { 0s } else { poll_interval }
+    } catch e {
+      if tasks.is_canceled() { return }
+      Log.line("couldn't follow the live feed: {e}")
+      failures += 1
+      max(e.wait(), backoff.delay_after(failures, poll_interval, longest_retry_delay))
+    }
+
+    if tasks.sleep(pause) is not :woke { return }
+  }
+}
+
+// Reads one page, and returns whether more events have been applied since it asked.
+fn poll() -> Bool fails error.Error {
+  // This asks from the last event applied and not the highest seen, so that one event with a wildly
+  // wrong number can't hide all that follow it.
+  position = database.state().ledger.applied_through
+  save(settings.Given<Provider>.get().live(position))
+  database.state().ledger.applied_through > position
+}
+
+fn save(events: Map<Seq, Event>) {
+  for batch in events.entry_list().chunks(batch_size) {
+    database.change(rules.no_caller(), (state, _) => {
+      for entry in batch { state.ledger.receive(entry.key, entry.value) }
+      state.ledger.apply_ready(batch_size)
+    })
+  }
+}
