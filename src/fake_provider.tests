@@ -5,7 +5,9 @@ import server/scenarios { FakeResponse, PeerRequest, Peers }
 pub shared type FakeProvider {
   published: List<Text> = [],  // Event n is at n - 1.
   dropped: Set<Int> = Set(),   // The live feed leaves these out.
+  withheld: Set<Int> = Set(),  // These are left out even when they're asked for.
   repeats: List<Text> = [],    // The live feed sends these on every page.
+  pub readonly ranges_asked: List<(Int, Int)> = [],
 }
 
 pub fn FakeProvider.new() -> FakeProvider { FakeProvider {} }
@@ -17,9 +19,19 @@ pub fn FakeProvider.publish(edit self, events: [Text]) {
 
 pub fn FakeProvider.drop_from_live(edit self, seqs: [Int]) { @dropped.extend(seqs) }
 
+pub fn FakeProvider.withhold(edit self, seq: Int) {
+  @dropped.add(seq)
+  @withheld.add(seq)
+}
+
+// The live feed still leaves them out, so they only arrive if they're asked for.
+pub fn FakeProvider.stop_withholding(edit self) { @withheld.clear() }
+
 pub fn FakeProvider.keep_sending(edit self, seq: Int, event: Str) {
   @repeats.push(numbered(seq, event))
 }
+
+pub fn FakeProvider.stop_repeating(edit self) { @repeats.clear() }
 
 pub FakeProvider is Peers {
   fn respond(edit self, request: PeerRequest) -> FakeResponse {
@@ -32,6 +44,15 @@ pub FakeProvider is Peers {
         }
 
         events.extend(@repeats)
+      }
+      ["GET", "events"] => {
+        from = number(request, "from")
+        to = number(request, "to")
+        expect 1 <= from <= to < from + 500
+        @ranges_asked.push((from, to))
+        for seq in from..=min(to, @published.size) {
+          if not @withheld.has(seq) { events.push(@published[seq - 1]) }
+        }
       }
       else => return FakeResponse { status: 404 }
     }

@@ -4,10 +4,12 @@ import error
 import settings
 import tasks
 import server/http
+import server/jobs
 import server/rules
+import server/saved_state { Tx }
 import ./event { Event, Seq }
 import ./provider { Provider }
-import ./state { database }
+import ./state { State, database }
 
 const poll_interval = 500ms
 const longest_retry_delay = 10s
@@ -15,7 +17,20 @@ const longest_retry_delay = 10s
 // The most events that one change saves or applies, since other changes wait for it.
 const batch_size = 500
 
-pub fn add_tasks(edit router: http.Router<()>) { router.background(() => follow_live_feed()) }
+// While any event is held, this queue has one job, which works through the gaps in order. The job
+// holds nothing, since the ledger says what's missing at each try.
+data CatchUp {}
+CatchUp is jobs.Queue { name = "catch-up" }
+
+const job_owner = "feed"
+
+pub fn add_tasks(edit router: http.Router<()>) {
+  options = jobs.Options { waits: [1s, 2s, 5s, longest_retry_delay], give_up: :not_ever }
+  router.background(() => follow_live_feed())
+  router.background(
+    () => CatchUp {}.run(database, :exact, _ => fill_gap(), keep_catching_up, options)
+  )
+}
 
 fn follow_live_feed() {
   var failures = 0
@@ -44,11 +59,31 @@ fn poll() -> Bool fails error.Error {
   database.state().ledger.applied_through > position
 }
 
+// Fails, and so is tried again later, unless the first missing event arrives.
+fn fill_gap() fails error.Error {
+  gap = database.state().ledger.gap() else return
+  events = settings.Given<Provider>.get().range(gap.from, gap.to)
+  save(events)
+  if not events.has(gap.from) {
+    fail error.other("the provider didn't send event {gap.from}")
+  }
+}
+
+// This runs in the change that removes the job.
+fn keep_catching_up(edit state: State, edit tx: Tx, _job: Text, _outcome: ()) {
+  state.ledger.apply_ready(batch_size)
+  if state.ledger.held_count() > 0 { CatchUp {}.add(edit tx, job_owner, "") }
+}
+
+// It's safe to save the same events again, or from two tasks at once.
 fn save(events: Map<Seq, Event>) {
   for batch in events.entry_list().chunks(batch_size) {
-    database.change(rules.no_caller(), (state, _) => {
+    database.change(rules.no_caller(), (state, tx) => {
       for entry in batch { state.ledger.receive(entry.key, entry.value) }
       state.ledger.apply_ready(batch_size)
+      if state.ledger.held_count() > 0 and CatchUp {}.count_for(tx, job_owner) == 0 {
+        CatchUp {}.add(edit tx, job_owner, "")
+      }
     })
   }
 }

@@ -80,3 +80,56 @@ test "the provider's token goes to the provider, and not to the log" {
     expect since.places_reached("a-token-for-the-feed") == [:peer("provider")]
   })
 }
+
+fn passes(count: Int) -> List<Text> { List.filled(count, pass(1, "ann")) }
+
+test "each gap is asked for, and nothing else is" {
+  with_server(() => {
+    Peers.drop_from_live([1, 3, 4])
+    Peers.publish(passes(6))
+    expect catches_up(6)
+    wait(1m)
+    expect Peers.ranges_asked == [(1, 1), (3, 4)]
+  })
+}
+
+test "a gap that the provider can't fill is asked for until it can, even days later" {
+  with_server(() => {
+    Peers.withhold(2)
+    Peers.publish(passes(4))
+    wait(5s)
+    status = `{"applied_through":1,"held":2,"gap":{"from":2,"to":2}}`
+    expect anonymous().get("/feed").body == status
+
+    power_loss()
+    scenarios.move_clock(scenarios.day * 7)
+    start([])
+    wait(1m)
+    expect anonymous().get("/feed").body == status
+
+    Peers.stop_withholding()
+    expect catches_up(4, 15s)
+  })
+}
+
+test "a gap that's longer than a page is asked for a page at a time" {
+  with_server(() => {
+    Peers.drop_from_live(List.filled_by(600, i => i + 1))
+    Peers.publish(passes(601))
+    expect catches_up(601, 5s)
+    expect Peers.ranges_asked == [(1, 500), (501, 600)]
+  })
+}
+
+test "a backlog of more than a batch is applied, though nothing more arrives" {
+  with_server(() => {
+    Peers.withhold(1)
+    Peers.publish(passes(1))
+    for seq in 2..=1100 { Peers.keep_sending(seq, pass(1, "ann")) }
+    expect becomes_true(2s, () => anonymous().get("/feed").int_at("held") == 1099)
+
+    Peers.stop_repeating()
+    Peers.stop_withholding()
+    expect catches_up(1100, 15s)
+  })
+}

@@ -6,7 +6,7 @@ import web
 import ./event { Action, Event, MatchId, Minute, Play, Seq }
 
 // The most events that are asked for in one call.
-pub const page_size = 500
+const page_size = 500
 
 pub type Provider { api: web.Client }
 
@@ -20,6 +20,11 @@ pub fn Provider.from_settings() -> Provider {
 // Reads the live feed, which may leave events out, repeat them or send them out of order.
 pub fn Provider.live(self, after: Int) -> Map<Seq, Event> {
   parse_page(@api.get("/live?after={after}&limit={page_size}").body)
+}
+
+// Asks for the events numbered `from` to `to`, or as many of the first ones as fit in a page.
+pub fn Provider.range(self, from: Seq, to: Seq) -> Map<Seq, Event> {
+  parse_page(@api.get("/events?from={from}&to={min(to, from + page_size - 1)}").body)
 }
 
 // Each event is decoded apart from the others, so that a bad one doesn't spoil its page.

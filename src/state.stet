@@ -9,5 +9,7 @@ pub State is store.Tables
 pub const database = saved_state.Database<State>.new()
 
 pub State is saved_state.Stored {
+  keeps_jobs = true
+
   fn rules(_before: State, _after: State, edit _tx: Tx) {}
 }
