@@ -1,8 +1,9 @@
-// Every event that has arrived, and how far they've been applied. The fields are private, so only
-// this module's functions can change them.
+// Every event that has arrived, how far they've been applied, and the totals that they come to.
+// Only this module's functions can change them.
 import json { Json }
 import server/store
-import ./event { Event, Seq, max_seq }
+import ./counts { Counts, players_in }
+import ./event { Event, MatchId, Play, PlayerId, Seq, max_seq }
 
 pub type Status =
   | held  // It has arrived, and waits for the events before it.
@@ -14,8 +15,10 @@ pub data Entry { event: Event, status: Status }
 pub type Position = Int where 0 <= it <= max_seq
 
 pub type Ledger {
-  entries: store.Table<Seq, Entry> = store.Table(),
+  pub readonly entries: store.Table<Seq, Entry> = store.Table(),
   pub readonly applied_through: Position = 0,
+  pub readonly counts: store.Table<(MatchId, PlayerId), Counts> = store.Table(),
+  pub readonly revisions: store.Table<MatchId, Seq> = store.Table(),
 }
 
 pub Ledger is store.Tables
@@ -43,8 +46,26 @@ fn Ledger.apply_next(edit self) -> Bool {
   entry = @entries.get(seq) else return false
   @entries.put(seq, Entry { ..entry, status: :applied })
   @applied_through = seq
+  if entry.event is :play(play) { @count(play, 1) }
   true
 }
+
+// Adds a play to its players' totals, with a `step` of 1, or takes it back, with -1.
+fn Ledger.count(edit self, play: Play, step: Int) {
+  (first, second) = players_in(play.action)
+  if first is some(player) { @count_for(play, player, step) }
+  if second is some(player) { @count_for(play, player, step) }
+  @revisions.put(play.match_id, @applied_through)
+}
+
+fn Ledger.count_for(edit self, play: Play, player: PlayerId, step: Int) {
+  var totals = @counts.get((play.match_id, player)) else Counts {}
+  totals.add(play.action, player, step)
+  @counts.put((play.match_id, player), totals)
+}
+
+// Returns the number of the last applied event that concerned the match, or 0 if none has.
+pub fn Ledger.revision(self, match_id: MatchId) -> Position { @revisions.get(match_id) else 0 }
 
 pub fn Ledger.held_count(self) -> Int { @entries.size() - @applied_through }
 

@@ -17,6 +17,11 @@ fn catches_up(seq: Int, time: Duration = 2s) -> Bool {
   becomes_true(time, () => applied_through() == seq)
 }
 
+// One statistic of the derby's player at `index`.
+fn stat(index: Int, name: Str) -> Int {
+  anonymous().get("/matches/derby").int_at("players.{index}.{name}")
+}
+
 test "a new server has applied nothing" {
   with_server(() => {
     expect anonymous().get("/feed").body == `{"applied_through":0,"held":0,"gap":null}`
@@ -101,6 +106,8 @@ test "a gap that the provider can't fill is asked for until it can, even days la
     status = `{"applied_through":1,"held":2,"gap":{"from":2,"to":2}}`
     expect anonymous().get("/feed").body == status
 
+    expect stat(0, "passes") == 1
+
     power_loss()
     scenarios.move_clock(scenarios.day * 7)
     start([])
@@ -109,6 +116,7 @@ test "a gap that the provider can't fill is asked for until it can, even days la
 
     Peers.stop_withholding()
     expect catches_up(4, 15s)
+    expect stat(0, "passes") == 4
   })
 }
 
@@ -131,5 +139,36 @@ test "a backlog of more than a batch is applied, though nothing more arrives" {
     Peers.stop_repeating()
     Peers.stop_withholding()
     expect catches_up(1100, 15s)
+  })
+}
+
+test "an event that keeps arriving is counted once, whatever it says the next time" {
+  with_server(() => {
+    Peers.publish(passes(2))
+    expect catches_up(2)
+    Peers.keep_sending(1, pass(1, "ann"))
+    Peers.keep_sending(2, pass(1, "al"))
+    wait(5s)
+    expect anonymous().get("/matches/derby").int_at("players.size") == 1
+    expect stat(0, "passes") == 2
+  })
+}
+
+test "a match is listed and found once it has an event, even with a slash in its id" {
+  with_server(() => {
+    expect anonymous().get("/matches/cup%2F1").status() == 404
+    Peers.publish([pass(1, "ann"), pass(1, "bo").replace("derby", "cup/1")])
+    expect catches_up(2)
+    expect anonymous().get("/matches").body == `{"matches":["cup/1","derby"],"next":null}`
+    expect anonymous().get("/matches/cup%2F1").text_at("players.0.player") == "bo"
+  })
+}
+
+test "a long list of matches comes in pages" {
+  with_server(() => {
+    Peers.publish(List.filled_by(201, i => pass(1, "ann").replace("derby", i.zero_pad(3))))
+    expect catches_up(201)
+    next = anonymous().get("/matches").text_at("next")
+    expect anonymous().get("/matches?from={next}").body == `{"matches":["200"],"next":null}`
   })
 }

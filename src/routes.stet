@@ -1,11 +1,18 @@
 // What analysts' dashboards can ask for. No route changes anything.
+import error
 import json { Json }
-import server/http { Anyone, Request }
+import server/http { Anyone, Request, WithSlashes }
 import server/verbs { Verbs }
+import ./event { MatchId }
 import ./ledger { Gap }
+import ./sheet { Sheet, sheet_for }
 import ./state { database }
 
-pub fn add_routes(edit router: http.Router<()>) { router.read("GET /feed", show_feed) }
+pub fn add_routes(edit router: http.Router<()>) {
+  router.read("GET /feed", show_feed)
+  router.read("GET /matches", list_matches)
+  router.read("GET /matches/:id*", show_match)
+}
 
 data FeedStatus { applied_through: Int, held: Int, gap: Gap? }
 FeedStatus is Json { writes_null = true }
@@ -15,5 +22,27 @@ fn show_feed(_: Anyone, request: Request) -> FeedStatus {
     applied_through: state.ledger.applied_through,
     held: state.ledger.held_count(),
     gap: state.ledger.gap(),
+  })
+}
+
+const matches_per_page = 200
+
+data Cursor is http.Query { from: Text = "" }
+data Matches { matches: List<MatchId>, next: Text? }
+Matches is Json { writes_null = true }
+
+fn list_matches(_: Anyone, request: Request, cursor: Cursor) -> Matches {
+  database.read(request, state => {
+    page =
+      state.ledger.revisions.all().page(cursor.from, matches_per_page, (id, _) => some(copy id))
+    Matches { matches: page.items, next: page.next }
+  })
+}
+
+fn show_match(_: Anyone, request: Request, id: WithSlashes) -> Sheet {
+  match_id = error.found(MatchId.of(id.text))
+  database.read(request, state => {
+    if not state.ledger.revisions.has(match_id) { fail error.not_found() }
+    sheet_for(state.ledger, match_id)
   })
 }

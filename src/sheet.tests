@@ -1,0 +1,37 @@
+import ./event { Action, Event, Goal, Play, Solo }
+
+fn at(minute: Int, action: Action, match_id: MatchId = "derby") -> Event {
+  :play(Play { match_id, minute, action })
+}
+
+fn pass(player: Str) -> Action { :pass(Solo { player }) }
+fn shot(player: Str) -> Action { :shot(Solo { player }) }
+fn goal(scorer: Str, assist: PlayerId? = none) -> Action { :goal(Goal { scorer, assist }) }
+
+// Returns the derby's sheet after these events, which are numbered from 1.
+fn sheet_after(events: [Event]) -> Sheet {
+  var ledger = Ledger.new()
+  for index, event in events { ledger.receive(index + 1, event) }
+  ledger.apply_ready(events.size)
+  sheet_for(ledger, "derby")
+}
+
+// Each player's goals, assists, shots and passes.
+fn totals(events: [Event]) -> List<Text> {
+  sheet_after(events).players
+    .map(it => "{it.player} {it.goals} {it.assists} {it.shots} {it.passes}")
+}
+
+test "each play counts for the players that it names" {
+  events = [at(1, pass("bo")), at(1, pass("bo")), at(2, shot("ann")), at(2, goal("ann", "cy"))]
+  expect totals(events) == ["ann 1 0 1 0", "bo 0 0 0 2", "cy 0 1 0 0"]
+}
+
+test "a goal that names one player twice counts once as each" {
+  expect totals([at(2, goal("ann", "ann"))]) == ["ann 1 1 0 0"]
+}
+
+test "matches are counted apart" {
+  events = [at(1, pass("ann")), at(1, pass("ann"), "derby 2"), at(1, pass("bo"), "cup")]
+  expect totals(events) == ["ann 0 0 0 1"] and sheet_after(events).revision == 1
+}
