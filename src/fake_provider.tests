@@ -75,3 +75,11 @@ fn play(kind: Str, minute: Int) -> json.Writer {
 pub fn pass(minute: Int, player: Str) -> Text {
   play("pass", minute).put("player", player).finish()
 }
+
+pub fn goal(minute: Int, scorer: Str, assist: Str) -> Text {
+  play("goal", minute).put("scorer", scorer).put("assist", assist).finish()
+}
+
+pub fn retraction(seq: Int) -> Text {
+  json.object().put("type", "retraction").put("retracts", seq).finish()
+}

@@ -8,14 +8,25 @@ import ./event { Event, MatchId, Play, PlayerId, Seq, max_seq }
 pub type Status =
   | held  // It has arrived, and waits for the events before it.
   | applied
+  | retracted(by: Seq)
 
 pub data Entry { event: Event, status: Status }
+
+// These only have events that are applied and not retracted.
+pub data EntryIndexes { unreadable: store.Index<Seq> }
+
+pub EntryIndexes is store.Indexes<Seq, Entry> {
+  fn add_keys(edit self, seq: Seq, entry: Entry) {
+    if entry.status is not :applied { return }
+    if entry.event is :unreadable { @unreadable.add(seq) }
+  }
+}
 
 // A number in the sequence, or 0 for the place before the first.
 pub type Position = Int where 0 <= it <= max_seq
 
 pub type Ledger {
-  pub readonly entries: store.Table<Seq, Entry> = store.Table(),
+  pub readonly entries: store.Table<Seq, Entry, store.InMemory, EntryIndexes> = store.Table(),
   pub readonly applied_through: Position = 0,
   pub readonly counts: store.Table<(MatchId, PlayerId), Counts> = store.Table(),
   pub readonly revisions: store.Table<MatchId, Seq> = store.Table(),
@@ -46,8 +57,22 @@ fn Ledger.apply_next(edit self) -> Bool {
   entry = @entries.get(seq) else return false
   @entries.put(seq, Entry { ..entry, status: :applied })
   @applied_through = seq
-  if entry.event is :play(play) { @count(play, 1) }
+  match entry.event {
+    :play(play) => @count(play, 1)
+    :retraction(target) => @retract(target, seq)
+    :unreadable => {}
+  }
+
   true
+}
+
+// An event is only taken back once. If it's itself a retraction, what it retracted stays retracted.
+fn Ledger.retract(edit self, target: Seq, by: Seq) {
+  if target >= by { return }
+  entry = @entries.get(target) else panic("every earlier event has arrived")
+  if entry.status is not :applied { return }
+  @entries.put(target, Entry { ..entry, status: :retracted(by) })
+  if entry.event is :play(play) { @count(play, -1) }
 }
 
 // Adds a play to its players' totals, with a `step` of 1, or takes it back, with -1.
@@ -68,6 +93,11 @@ fn Ledger.count_for(edit self, play: Play, player: PlayerId, step: Int) {
 pub fn Ledger.revision(self, match_id: MatchId) -> Position { @revisions.get(match_id) else 0 }
 
 pub fn Ledger.held_count(self) -> Int { @entries.size() - @applied_through }
+
+// Returns the numbers of the latest events that couldn't be read and haven't been retracted.
+pub fn Ledger.unreadable(self, limit: Size) -> List<Seq> {
+  @entries.all_by(it => it.unreadable).reversed().limit(limit).keys()
+}
 
 // Returns the missing numbers that stop the first held event from being applied.
 pub fn Ledger.gap(self) -> Gap? {

@@ -3,7 +3,7 @@ import server/scenarios {
   Peers, anonymous, becomes_true, checkpoint, consistently, peer_address, power_loss,
   set_disk_fault, set_peer, start, wait,
 }
-import ./fake_provider { FakeProvider, pass }
+import ./fake_provider { FakeProvider, goal, pass, retraction }
 
 with scenarios, Peers = FakeProvider.new()
 
@@ -24,7 +24,8 @@ fn stat(index: Int, name: Str) -> Int {
 
 test "a new server has applied nothing" {
   with_server(() => {
-    expect anonymous().get("/feed").body == `{"applied_through":0,"held":0,"gap":null}`
+    expect anonymous().get("/feed").body
+      == `{"applied_through":0,"held":0,"gap":null,"unreadable":[]}`
   })
 }
 
@@ -103,7 +104,7 @@ test "a gap that the provider can't fill is asked for until it can, even days la
     Peers.withhold(2)
     Peers.publish(passes(4))
     wait(5s)
-    status = `{"applied_through":1,"held":2,"gap":{"from":2,"to":2}}`
+    status = `{"applied_through":1,"held":2,"gap":{"from":2,"to":2},"unreadable":[]}`
     expect anonymous().get("/feed").body == status
 
     expect stat(0, "passes") == 1
@@ -170,5 +171,34 @@ test "a long list of matches comes in pages" {
     expect catches_up(201)
     next = anonymous().get("/matches").text_at("next")
     expect anonymous().get("/matches?from={next}").body == `{"matches":["200"],"next":null}`
+  })
+}
+
+test "a correction waits for a retraction that went missing, so the goal is never counted twice" {
+  with_server(() => {
+    Peers.withhold(2)
+    Peers.publish([goal(9, "bo", "al"), retraction(1), goal(9, "cy", "al")])
+    expect catches_up(1)
+    expect consistently(5s, () => stat(0, "assists") == 1 and stat(1, "goals") == 1)
+    expect anonymous().get("/matches/derby").text_at("players.1.player") == "bo"
+
+    Peers.stop_withholding()
+    expect catches_up(3, 15s)
+    expect stat(0, "assists") == 1 and stat(1, "goals") == 1
+    expect anonymous().get("/matches/derby").text_at("players.1.player") == "cy"
+  })
+}
+
+test "an unreadable event holds nothing up, and is reported until it's retracted" {
+  with_server(() => {
+    since = checkpoint()
+    Peers.publish([goal(9, "", "al"), pass(10, "al")])
+    expect catches_up(2)
+    expect anonymous().get("/feed").json_at("unreadable") == "[1]"
+    expect since.was_logged("event 1 can't be read")
+
+    Peers.publish([retraction(1)])
+    expect catches_up(3)
+    expect anonymous().get("/feed").json_at("unreadable") == "[]"
   })
 }

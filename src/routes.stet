@@ -3,7 +3,7 @@ import error
 import json { Json }
 import server/http { Anyone, Request, WithSlashes }
 import server/verbs { Verbs }
-import ./event { MatchId }
+import ./event { MatchId, Seq }
 import ./ledger { Gap }
 import ./sheet { Sheet, sheet_for }
 import ./state { database }
@@ -14,7 +14,7 @@ pub fn add_routes(edit router: http.Router<()>) {
   router.read("GET /matches/:id*", show_match)
 }
 
-data FeedStatus { applied_through: Int, held: Int, gap: Gap? }
+data FeedStatus { applied_through: Int, held: Int, gap: Gap?, unreadable: List<Seq> }
 FeedStatus is Json { writes_null = true }
 
 fn show_feed(_: Anyone, request: Request) -> FeedStatus {
@@ -22,6 +22,7 @@ fn show_feed(_: Anyone, request: Request) -> FeedStatus {
     applied_through: state.ledger.applied_through,
     held: state.ledger.held_count(),
     gap: state.ledger.gap(),
+    unreadable: state.ledger.unreadable(limit: 100),
   })
 }
 

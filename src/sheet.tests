@@ -35,3 +35,26 @@ test "matches are counted apart" {
   events = [at(1, pass("ann")), at(1, pass("ann"), "derby 2"), at(1, pass("bo"), "cup")]
   expect totals(events) == ["ann 0 0 0 1"] and sheet_after(events).revision == 1
 }
+
+test "a goal is credited to a different scorer" {
+  events = [at(9, goal("ann", "cy")), :retraction(1), at(9, goal("bo", "cy"))]
+  expect totals(events) == ["bo 1 0 0 0", "cy 0 1 0 0"]
+}
+
+test "an assist is removed" {
+  events = [at(8, pass("cy")), at(9, goal("ann", "cy")), :retraction(2), at(9, goal("ann"))]
+  expect totals(events) == ["ann 1 0 0 0", "cy 0 0 0 1"]
+}
+
+test "an event that's retracted twice is taken back once" {
+  events = [at(1, pass("ann")), at(2, pass("ann")), :retraction(1), :retraction(1)]
+  expect totals(events) == ["ann 0 0 0 1"]
+}
+
+test "retracting a retraction brings nothing back" {
+  expect totals([at(9, goal("ann")), :retraction(1), :retraction(2)]).is_empty()
+}
+
+test "a retraction can't reach a later event" {
+  expect totals([:retraction(2), at(9, goal("ann"))]) == ["ann 1 0 0 0"]
+}
