@@ -3,7 +3,8 @@
 import json { Json }
 import server/store
 import ./counts { Counts, players_in }
-import ./event { Event, MatchId, Play, PlayerId, Seq, max_seq }
+import ./event { Event, MatchId, Minute, Play, PlayerId, Seq, max_seq }
+import ./minutes { player_joining, player_leaving }
 
 pub type Status =
   | held  // It has arrived, and waits for the events before it.
@@ -13,13 +14,26 @@ pub type Status =
 pub data Entry { event: Event, status: Status }
 
 // These only have events that are applied and not retracted.
-pub data EntryIndexes { unreadable: store.Index<Seq> }
+pub data EntryIndexes {
+  unreadable: store.Index<Seq>,
+  clock: store.Index<(MatchId, Minute)>,
+  moves: store.Index<(MatchId, PlayerId)>,  // the plays that take a player on or off
+}
 
 pub EntryIndexes is store.Indexes<Seq, Entry> {
   fn add_keys(edit self, seq: Seq, entry: Entry) {
     if entry.status is not :applied { return }
     if entry.event is :unreadable { @unreadable.add(seq) }
+    :play(play) = entry.event else return
+    @clock.add((play.match_id, play.minute))
+    if player_leaving(play.action) is some(player) { @moves.add((play.match_id, player)) }
+    if player_joining(play.action) is some(player) { @moves.add((play.match_id, player)) }
   }
+}
+
+fn Entry.indexed_play(self) -> Play {
+  :play(play) = @event else panic("only plays are indexed by their match")
+  play
 }
 
 // A number in the sequence, or 0 for the place before the first.
@@ -93,6 +107,17 @@ fn Ledger.count_for(edit self, play: Play, player: PlayerId, step: Int) {
 pub fn Ledger.revision(self, match_id: MatchId) -> Position { @revisions.get(match_id) else 0 }
 
 pub fn Ledger.held_count(self) -> Int { @entries.size() - @applied_through }
+
+// A match has run until the latest minute of its counted plays.
+pub fn Ledger.elapsed(self, match_id: MatchId) -> Minute {
+  latest = @entries.all_by(it => it.clock).under(match_id).reversed().limit(1).values()
+  if latest.first() is some(entry) { entry.indexed_play().minute } else { 0 }
+}
+
+// Returns the counted plays that take a player on or off.
+pub fn Ledger.moves(self, match_id: MatchId, player: PlayerId) -> List<Play> {
+  @entries.all_with_key(it => it.moves, (match_id, player)).values().map(it => it.indexed_play())
+}
 
 // Returns the numbers of the latest events that couldn't be read and haven't been retracted.
 pub fn Ledger.unreadable(self, limit: Size) -> List<Seq> {

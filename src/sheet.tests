@@ -1,4 +1,4 @@
-import ./event { Action, Event, Goal, Play, Solo }
+import ./event { Action, Event, Foul, Goal, Play, Solo, Substitution }
 
 fn at(minute: Int, action: Action, match_id: MatchId = "derby") -> Event {
   :play(Play { match_id, minute, action })
@@ -57,4 +57,45 @@ test "retracting a retraction brings nothing back" {
 
 test "a retraction can't reach a later event" {
   expect totals([:retraction(2), at(9, goal("ann"))]) == ["ann 1 0 0 0"]
+}
+
+fn substitution(off: Str, on: Str) -> Action { :substitution(Substitution { off, on }) }
+
+fn minutes_after(events: [Event]) -> List<Text> {
+  sheet_after(events).players.map(it => "{it.player} {it.minutes}")
+}
+
+test "minutes run from kick-off or coming on, until going off or the latest play" {
+  events = [
+    at(0, :lineup(Solo { player: "al" })),
+    at(60, substitution("bo", "cy")),
+    at(70, :foul(Foul { player: "di", sent_off: true })),
+    at(75, :foul(Foul { player: "al" })),
+    at(80, substitution("cy", "ed")),
+    at(93, :other),
+    at(120, :other, "derby 2"),
+    at(85, pass("bo")),  // This is out of order, and by a player who has gone off.
+  ]
+
+  expect minutes_after(events) == ["al 93", "bo 60", "cy 20", "di 70", "ed 13"]
+}
+
+test "a corrected substitution moves both players' minutes" {
+  events = [at(60, substitution("al", "bo")), at(90, :other), :retraction(1)]
+  expect minutes_after(events).is_empty()
+  expect minutes_after(events + [at(65, substitution("al", "bo"))]) == ["al 65", "bo 25"]
+}
+
+test "retracting the latest play winds the clock back" {
+  events = [at(10, pass("al")), at(110, pass("al")), :retraction(2)]
+  expect sheet_after(events).elapsed == 10 and minutes_after(events) == ["al 10"]
+}
+
+test "only a player's first spell counts" {
+  events = [at(30, substitution("al", "bo")), at(50, substitution("bo", "al")), at(90, :other)]
+  expect minutes_after(events) == ["al 30", "bo 20"]
+}
+
+test "a player who comes on and goes off in the same minute has played none" {
+  expect minutes_after([at(30, substitution("al", "al")), at(90, :other)]) == ["al 0"]
 }
