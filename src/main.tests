@@ -202,3 +202,46 @@ test "an unreadable event holds nothing up, and is reported until it's retracted
     expect anonymous().get("/feed").json_at("unreadable") == "[]"
   })
 }
+
+test "open dashboards are sent each change to their match, and no other" {
+  with_server(() => {
+    dashboards = [
+      anonymous().stream("/matches/derby/live"),
+      anonymous().stream("/matches/derby/live"),
+    ]
+    for dashboard in dashboards {
+      expect dashboard.next(1s).body == `{"match":"derby","revision":0,"elapsed":0,"players":[]}`
+    }
+
+    Peers.publish([goal(9, "bo", "al")])
+    for dashboard in dashboards {
+      expect dashboard.next(2s).text_at("players.1.player") == "bo"
+    }
+
+    Peers.publish([retraction(1), goal(9, "cy", "al")])
+    for dashboard in dashboards {
+      corrected = dashboard.next(2s)
+      expect corrected.text_at("players.1.player") == "cy"
+      expect corrected.body == anonymous().get("/matches/derby").body
+    }
+
+    Peers.publish([pass(10, "di").replace("derby", "cup")])
+    expect catches_up(4)
+    for dashboard in dashboards { expect dashboard.read_for(2s).is_empty() }
+  })
+}
+
+test "a dashboard is sent nothing past a gap until it's filled" {
+  with_server(() => {
+    Peers.publish(passes(1))
+    expect catches_up(1)
+    dashboard = anonymous().stream("/matches/derby/live")
+    expect dashboard.next(1s).int_at("players.0.passes") == 1
+
+    Peers.withhold(2)
+    Peers.publish(passes(2))
+    expect dashboard.read_for(5s).is_empty()
+    Peers.stop_withholding()
+    expect dashboard.next(15s).int_at("players.0.passes") == 3
+  })
+}

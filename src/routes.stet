@@ -1,7 +1,10 @@
 // What analysts' dashboards can ask for. No route changes anything.
 import error
 import json { Json }
+import sse
 import server/http { Anyone, Request, WithSlashes }
+import server/rules
+import server/updates
 import server/verbs { Verbs }
 import ./event { MatchId, Seq }
 import ./ledger { Gap }
@@ -12,6 +15,7 @@ pub fn add_routes(edit router: http.Router<()>) {
   router.read("GET /feed", show_feed)
   router.read("GET /matches", list_matches)
   router.read("GET /matches/:id*", show_match)
+  router.stream("GET /matches/:id*/live", watch_match)
 }
 
 data FeedStatus { applied_through: Int, held: Int, gap: Gap?, unreadable: List<Seq> }
@@ -46,4 +50,32 @@ fn show_match(_: Anyone, request: Request, id: WithSlashes) -> Sheet {
     if not state.ledger.revisions.has(match_id) { fail error.not_found() }
     sheet_for(state.ledger, match_id)
   })
+}
+
+// Sends the whole sheet at once, and again when it has a new revision, so a dashboard that
+// reconnects has nothing to catch up on. It may be opened before the match's first event.
+fn watch_match(_: Anyone, edit out: http.Stream, request: Request, id: WithSlashes) {
+  match_id = error.found(MatchId.of(id.text))
+  nothing_sent: Int? = none
+  updates.stream(
+    request,
+    rules.no_caller(),
+    updates.Options {},
+    edit out,
+    nothing_sent,
+    () => (database.state(), database.members()),
+    (state, sent, events) => {
+      revision = state.ledger.revision(match_id)
+      if sent != revision {
+        events.push(sse.Event {
+          name: "sheet",
+          data: json.encode(sheet_for(state.ledger, match_id)),
+        })
+
+        sent = revision
+      }
+
+      :wait
+    },
+  )
 }
