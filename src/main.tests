@@ -245,3 +245,27 @@ test "a dashboard is sent nothing past a gap until it's filled" {
     expect dashboard.next(15s).int_at("players.0.passes") == 3
   })
 }
+
+// The live feed and the refetch both write to the ledger here, in many orders, among crashes, disk
+// faults and lost replies.
+test "whatever fails, the corrected statistics come out the same" {
+  with_server(() => {
+    Peers.drop_from_live([1, 4])
+    Peers.keep_sending(2, pass(8, "al"))
+    simulate(() => {
+      Peers.publish([pass(7, "al"), pass(8, "al"), goal(9, "bo", "al")])
+      wait(600ms)
+      Peers.publish([retraction(3), goal(9, "cy", "al")])
+      wait(600ms)
+    })
+
+    expect catches_up(5, 1m)
+    expect anonymous().get("/matches/derby").json_at("players")
+      == "["
+        + [
+          `{"player":"al","goals":0,"assists":1,"shots":0,"passes":2,"minutes":9}`,
+          `{"player":"cy","goals":1,"assists":0,"shots":0,"passes":0,"minutes":9}`,
+        ].join(",")
+        + "]"
+  })
+}
