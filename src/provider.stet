@@ -2,6 +2,7 @@
 import error
 import json { Json, RawJson }
 import settings
+import tasks
 import web
 import ./event { Action, Event, MatchId, Minute, Play, Seq }
 
@@ -44,6 +45,11 @@ fn parse_page(body: [u8]) -> Map<Seq, Event> fails error.Error {
   page = json.decode<Page>(body) catch e { fail error.other("the provider's page is bad: {e}") }
   var events = Map<Seq, Event>()
   for raw in page.events {
+    // A provider that ignores the limit can send a page that's long enough to hold up requests.
+    if not tasks.yield_now() {
+      fail error.other("stopped while reading the provider's page")
+    }
+
     // If this was meant to have a number, that shows up as a gap, and is asked for again.
     Numbered { seq } = raw.decode<Numbered>() catch e {
       Log.line("skipped an event with no sequence number: {e}")
