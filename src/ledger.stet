@@ -5,6 +5,7 @@ import server/store
 import ./counts { Counts, players_in }
 import ./event { Event, MatchId, Minute, Play, PlayerId, Seq, max_seq }
 import ./minutes { player_joining, player_leaving }
+import ./soundness { is_sound, is_waiting }
 
 pub type Status =
   | held  // It has arrived, and waits for the events before it.
@@ -55,18 +56,38 @@ pub data Gap is Json { from: Seq, to: Seq }
 
 // Holds an event until its turn. The first event to arrive with a number is the one that's kept.
 pub fn Ledger.receive(edit self, seq: Seq, event: Event) {
+  claim if is_sound(old self) { is_sound(self) }
+
+  // A repeat changes nothing, and anything else is kept.
+  claim if (old self).entries.row(seq) is none {
+    @entries.row(seq) == Entry { event, status: :held }
+  } else {
+    identical(self, old self)
+  }
+
   if not @entries.has(seq) { @entries.insert(seq, Entry { event, status: :held }) }
 }
 
 // Applies held events in order, until it comes to a gap or has applied `limit` of them.
 pub fn Ledger.apply_ready(edit self, limit: Size) {
-  for _ in 0..limit {
+  claim if is_sound(old self) { is_sound(self) }
+
+  // It only stops early at a gap.
+  claim @applied_through == old @applied_through + limit or is_waiting(self)
+
+  for done in 0..limit {
+    invariant if is_sound(old self) { is_sound(self) }
+    invariant @applied_through == old @applied_through + done
+
     if not @apply_next() { break }
   }
 }
 
 // Returns false if the next event hasn't arrived.
 fn Ledger.apply_next(edit self) -> Bool {
+  claim if is_sound(old self) { is_sound(self) }
+  claim if result { @applied_through == old @applied_through + 1 } else { is_waiting(self) }
+
   seq = Seq.of(@applied_through + 1) else return false
   entry = @entries.get(seq) else return false
   @entries.put(seq, Entry { ..entry, status: :applied })

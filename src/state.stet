@@ -2,6 +2,7 @@
 import server/saved_state { Tx }
 import server/store
 import ./ledger { Ledger }
+import ./soundness { is_sound }
 
 pub type State { pub ledger: Ledger = Ledger.new() }
 pub State is store.Tables
@@ -11,5 +12,17 @@ pub const database = saved_state.Database<State>.new()
 pub State is saved_state.Stored {
   keeps_jobs = true
 
-  fn rules(_before: State, _after: State, edit _tx: Tx) {}
+  // This runs after every change. If a rule is broken, nothing is saved.
+  fn rules(before: State, after: State, edit tx: Tx) {
+    events_are_kept = after.ledger.entries.all_changes(before.ledger.entries, (_, was, now) => {
+      was is none or was?.event == now?.event
+    })
+
+    tx.guard_rule("an event is never replaced or removed", events_are_kept)
+
+    if not tx.skips_proof {
+      // No change leaves a total that differs from a fresh count, or counts anything past a gap.
+      proved require if is_sound(before.ledger) { is_sound(after.ledger) }
+    }
+  }
 }

@@ -1,0 +1,81 @@
+// What a ledger has to be like at all times, in the spec's terms. Only claims use these.
+import ./counts { Counts }
+import ./event { Action, MatchId, PlayerId, Seq, max_seq }
+import ./ledger { Entry, Ledger }
+
+pub spec fn is_sound(ledger: Ledger) -> Bool {
+  stops_at_gaps(ledger) and honors_retractions(ledger) and matches_fresh_count(ledger)
+}
+
+pub proof fn new_ledger_is_sound() { claim is_sound(Ledger.new()) }
+
+// Every event up to the ledger's position has arrived and been applied, and all later ones are
+// held.
+spec fn stops_at_gaps(ledger: Ledger) -> Bool {
+  every seq: Seq {
+    match ledger.entries.row(seq) {
+      some(entry) => (entry.status is :held) == (seq > ledger.applied_through)
+      none => seq > ledger.applied_through
+    }
+  }
+}
+
+// An event is marked as retracted exactly when a later event that's been applied retracts it.
+spec fn honors_retractions(ledger: Ledger) -> Bool {
+  (every seq: Seq {
+    if ledger.entries.row(seq)?.status is some(:retracted(by)) {
+      seq < by <= ledger.applied_through
+        and ledger.entries.row(by)?.event is some(:retraction(target))
+        and target == seq
+    }
+  })
+    and (every by: Seq {
+      if ledger.entries.row(by)?.event is some(:retraction(seq))
+          and seq < by <= ledger.applied_through {
+        ledger.entries.row(seq)?.status is some(:retracted(_))
+      }
+    })
+}
+
+spec fn matches_fresh_count(ledger: Ledger) -> Bool {
+  every match_id: MatchId {
+    every player: PlayerId {
+      is_fresh_count(ledger, match_id, player, ledger.counts.row((match_id, player)) else Counts {})
+    }
+  }
+}
+
+pub spec fn is_fresh_count(
+  ledger: Ledger,
+  match_id: MatchId,
+  player: PlayerId,
+  counts: Counts,
+) -> Bool {
+  counts.goals == ledger.entries.sum(it => worth(it, match_id, player, :goal))
+    and counts.assists == ledger.entries.sum(it => worth(it, match_id, player, :assist))
+    and counts.shots == ledger.entries.sum(it => worth(it, match_id, player, :shot))
+    and counts.passes == ledger.entries.sum(it => worth(it, match_id, player, :pass))
+}
+
+type Statistic = goal | assist | shot | pass
+
+// What one event adds to one of a player's statistics in a match.
+spec fn worth(entry: Entry, match_id: MatchId, player: PlayerId, statistic: Statistic) -> Int {
+  :play(play) = entry.event else return 0
+  is_counted = entry.status is :applied and play.match_id == match_id
+  if is_counted and credited(play.action, statistic) == player { 1 } else { 0 }
+}
+
+spec fn credited(action: Action, statistic: Statistic) -> PlayerId? {
+  match (statistic, action) {
+    (:goal, :goal(goal)) => goal.scorer
+    (:assist, :goal(goal)) => goal.assist
+    (:shot, :shot(solo)) | (:pass, :pass(solo)) => solo.player
+    else => none
+  }
+}
+
+// Whether the next event has yet to arrive.
+pub spec fn is_waiting(ledger: Ledger) -> Bool {
+  ledger.applied_through == max_seq or ledger.entries.row(ledger.applied_through + 1) is none
+}
