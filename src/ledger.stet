@@ -5,7 +5,7 @@ import server/store
 import ./counts { Counts, players_in }
 import ./event { Event, MatchId, Minute, Play, PlayerId, Seq, max_seq }
 import ./minutes { player_joining, player_leaving }
-import ./soundness { is_sound, is_waiting }
+import ./soundness { counted_play, is_elapsed_time, is_sound, is_waiting, substitutes_off }
 
 pub type Status =
   | held  // It has arrived, and waits for the events before it.
@@ -131,12 +131,20 @@ pub fn Ledger.held_count(self) -> Int { @entries.size() - @applied_through }
 
 // A match has run until the latest minute of its counted plays.
 pub fn Ledger.elapsed(self, match_id: MatchId) -> Minute {
+  claim is_elapsed_time(self, match_id, result)
+
   latest = @entries.all_by(it => it.clock).under(match_id).reversed().limit(1).values()
   if latest.first() is some(entry) { entry.indexed_play().minute } else { 0 }
 }
 
 // Returns the counted plays that take a player on or off.
 pub fn Ledger.moves(self, match_id: MatchId, player: PlayerId) -> List<Play> {
+  claim every seq: Seq {
+    if counted_play(self, match_id, seq) is some(play) and substitutes_off(play, player) {
+      result.has(play)
+    }
+  }
+
   @entries.all_with_key(it => it.moves, (match_id, player)).values().map(it => it.indexed_play())
 }
 

@@ -1,6 +1,6 @@
 // What a ledger has to be like at all times, in the spec's terms. Only claims use these.
 import ./counts { Counts }
-import ./event { Action, MatchId, PlayerId, Seq, max_seq }
+import ./event { Action, MatchId, Play, PlayerId, Seq, max_seq }
 import ./ledger { Entry, Ledger }
 
 pub spec fn is_sound(ledger: Ledger) -> Bool {
@@ -78,4 +78,22 @@ spec fn credited(action: Action, statistic: Statistic) -> PlayerId? {
 // Whether the next event has yet to arrive.
 pub spec fn is_waiting(ledger: Ledger) -> Bool {
   ledger.applied_through == max_seq or ledger.entries.row(ledger.applied_through + 1) is none
+}
+
+// The event with this number, if it's a play in this match that's applied and not retracted.
+pub spec fn counted_play(ledger: Ledger, match_id: MatchId, seq: Seq) -> Play? {
+  entry = ledger.entries.row(seq) else return none
+  :play(play) = entry.event else return none
+  if entry.status is :applied and play.match_id == match_id { play } else { none }
+}
+
+pub spec fn substitutes_off(play: Play, player: PlayerId) -> Bool {
+  play.action is :substitution(change) and change.off == player
+}
+
+// Whether `minute` is the latest of the match's counted plays, or 0 if it has none.
+pub spec fn is_elapsed_time(ledger: Ledger, match_id: MatchId, minute: Int) -> Bool {
+  (every seq: Seq {
+    (counted_play(ledger, match_id, seq)?.minute else 0) <= minute
+  }) and (minute == 0 or any seq: Seq { counted_play(ledger, match_id, seq)?.minute == minute })
 }
