@@ -155,6 +155,23 @@ pub fn Ledger.unreadable(self, limit: Size) -> List<Seq> {
 
 // Returns the missing numbers that stop the first held event from being applied.
 pub fn Ledger.gap(self) -> Gap? {
+  // A gap begins with the next event and ends before one that's here, and all of it is missing.
+  claim if result is some(gap) {
+    gap.from == @applied_through + 1
+      and gap.from <= gap.to
+      and @entries.row(gap.to + 1) is not none
+      and every seq: Seq {
+        if gap.from <= seq <= gap.to { @entries.row(seq) is none }
+      }
+  }
+
+  // None is overlooked.
+  claim if result is none and is_waiting(self) {
+    every seq: Seq {
+      if seq > @applied_through { @entries.row(seq) is none }
+    }
+  }
+
   next = try Seq.of(@applied_through + 1)
   first_held = try @entries.all().from(next).limit(1).keys().first()
   if first_held == next { none } else { Gap { from: next, to: first_held - 1 } }

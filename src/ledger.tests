@@ -1,4 +1,6 @@
+import server/saved_state
 import ./event { Play, Solo }
+import ./state { State }
 
 fn pass_by(player: Str) -> Event {
   :play(Play { match_id: "m", minute: 1, action: :pass(Solo { player }) })
@@ -44,4 +46,23 @@ test "the highest number leaves a gap like any other" {
   var ledger = Ledger {}
   ledger.take_in(max_seq, pass_by("ann"))
   expect ledger.gap() == Gap { from: 1, to: max_seq - 1 }
+}
+
+// Returns whether the store's rules allow this edit of a ledger that has applied one pass.
+fn may_save(change: fn(edit Ledger)) -> Bool {
+  var before = State {}
+  before.ledger.take_in(1, pass_by("ann"))
+  var after = copy before, tx = saved_state.fake_tx("", Moment.epoch())
+  change(edit after.ledger)
+  saved_state.run_rules(before, after, edit tx)
+  tx.broken_rule is none
+}
+
+test "a saved event can be retracted, but never replaced or removed" {
+  expect may_save(ledger => ledger.take_in(2, :retraction(1)))
+  expect not may_save(ledger => ledger.entries.remove(1))
+  expect not may_save(ledger => ledger.entries.put(1, Entry {
+    event: pass_by("bo"),
+    status: :applied,
+  }))
 }

@@ -4,7 +4,9 @@ import ./counts { Counts }
 import ./event { MatchId, Minute, PlayerId, Seq }
 import ./ledger { Ledger }
 import ./minutes { minutes_played }
-import ./soundness { counted_play, is_elapsed_time, is_fresh_count, is_sound, substitutes_off }
+import ./soundness {
+  counted_play, is_elapsed_time, is_fresh_count, is_sound, plays_naming, substitutes_off,
+}
 
 pub data Sheet { match_id: MatchId, revision: Int, elapsed: Minute, players: List<Line> }
 pub Sheet is Json { match_id as "match" }
@@ -27,13 +29,36 @@ pub fn sheet_for(ledger: Ledger, match_id: MatchId) -> Sheet {
     every line in result.players { shows_fresh_count(ledger, match_id, line) }
   }
 
+  // It lists just the players whom a counted play names.
+  claim if is_sound(ledger) {
+    every player: PlayerId {
+      result.players.any(line => line.player == player)
+        == (plays_naming(ledger, match_id, player) != 0)
+    }
+  }
+
   elapsed = ledger.elapsed(match_id)
-  var players = List<Line>()
-  for ((_, player), counts) in ledger.counts.all().under(match_id).to_list() {
-    if counts.mentions == 0 { continue }
-    Counts { goals, assists, shots, passes, mentions: _ } = counts
-    minutes = minutes_played(ledger.moves(match_id, player), player, elapsed)
-    players.push(Line { player, goals, assists, shots, passes, minutes })
+  rows = ledger.counts.all().under(match_id).to_list()
+  named = rows.filter(((_, counts)) => counts.mentions != 0)
+  players = named.map((((_, player), counts)) => Line {
+    player,
+    goals: counts.goals,
+    assists: counts.assists,
+    shots: counts.shots,
+    passes: counts.passes,
+    minutes: minutes_played(ledger.moves(match_id, player), player, elapsed),
+  })
+
+  prove every player: PlayerId {
+    if ledger.counts.row((match_id, player)) is some(counts) and counts.mentions != 0 {
+      players.any(line => line.player == player)
+    }
+  } by {
+    if ledger.counts.row((match_id, player)) is some(counts) and counts.mentions != 0 {
+      prove rows.map(row => row.0).has((match_id, player))
+      prove rows.has(((match_id, player), counts))
+      prove named.has(((match_id, player), counts))
+    }
   }
 
   Sheet { match_id, revision: ledger.revision(match_id), elapsed, players }

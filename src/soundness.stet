@@ -40,7 +40,9 @@ spec fn honors_retractions(ledger: Ledger) -> Bool {
 spec fn matches_fresh_count(ledger: Ledger) -> Bool {
   every match_id: MatchId {
     every player: PlayerId {
-      is_fresh_count(ledger, match_id, player, ledger.counts.row((match_id, player)) else Counts {})
+      counts = ledger.counts.row((match_id, player)) else Counts {}
+      is_fresh_count(ledger, match_id, player, counts)
+        and counts.mentions == plays_naming(ledger, match_id, player)
     }
   }
 }
@@ -55,6 +57,30 @@ pub spec fn is_fresh_count(
     and counts.assists == ledger.entries.sum(it => worth(it, match_id, player, :assist))
     and counts.shots == ledger.entries.sum(it => worth(it, match_id, player, :shot))
     and counts.passes == ledger.entries.sum(it => worth(it, match_id, player, :pass))
+}
+
+// How many of the match's counted plays name the player.
+pub spec fn plays_naming(ledger: Ledger, match_id: MatchId, player: PlayerId) -> Int {
+  ledger.entries.sum(it => {
+    if it.status is :applied
+        and it.event is :play(play)
+        and play.match_id == match_id
+        and names(play.action, player) {
+      1
+    } else {
+      0
+    }
+  })
+}
+
+spec fn names(action: Action, player: PlayerId) -> Bool {
+  match action {
+    :pass(solo) | :shot(solo) | :lineup(solo) => solo.player == player
+    :goal(goal) => goal.scorer == player or goal.assist == player
+    :foul(foul) => foul.player == player
+    :substitution(change) => change.off == player or change.on == player
+    :other => false
+  }
 }
 
 type Statistic = goal | assist | shot | pass
