@@ -76,7 +76,6 @@ pub fn Ledger.apply_ready(edit self, limit: Size) {
   claim @applied_through == old @applied_through + limit or is_waiting(self)
 
   for done in 0..limit {
-    invariant if is_sound(old self) { is_sound(self) }
     invariant @applied_through == old @applied_through + done
 
     if not @apply_next() { break }

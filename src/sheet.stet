@@ -49,6 +49,7 @@ pub fn sheet_for(ledger: Ledger, match_id: MatchId) -> Sheet {
     minutes: minutes_played(ledger.moves(match_id, player), player, elapsed),
   })
 
+  // The walk misses none of the match's players.
   prove every player: PlayerId {
     if ledger.counts.row((match_id, player)) is some(counts) and counts.mentions != 0 {
       players.any(line => line.player == player)
