@@ -19,3 +19,19 @@
 4. A gap is asked for until it's filled, even across a crash or an outage.
 5. Nobody has played for longer than the match has run, or past their substitution off.
 6. An open dashboard ends up showing the current numbers.
+
+## Other rules that a user would notice
+- If two events arrive with one number, the first is kept, even while it's held past a gap.
+- An event that has a number but makes no sense, such as a goal with no scorer or a retraction of a
+  later event, counts for nothing and holds nothing up. It's logged, and listed by `GET /feed` until
+  the provider retracts it. One with no usable number is logged and skipped.
+- A gap is only noticed once a later event arrives. After a failure, the provider is asked again
+  within 10 seconds, unless it asks for a longer wait.
+- The provider's minutes are taken as given, so stoppage time counts only as far as they show it.
+- Being sent off ends a player's minutes, as a substitution does.
+- Only a player's first spell counts, so one who goes off and comes back on gains no more minutes.
+- An event still counts if it's timed after its player went off.
+- A player leaves the sheet once every event that names them is retracted. A match stays listed.
+- A match with no applied event is 404, but its stream can be opened, and begins with an empty sheet.
+- Changes that come close together may reach a dashboard as one sheet.
+- One address may have 100 streams open, and a further one gets 429.

@@ -1,4 +1,79 @@
 # Match event correction ingester
 
-An HTTP service that reads a provider's feed of football events, and keeps each player's statistics
-in step with the provider's corrections.
+An HTTP service that reads a provider's feed of football events, and keeps each player's goals,
+assists, shots, passes and minutes for each match. It takes retracted events out again, asks the
+provider for any that went missing, and pushes the new numbers to open dashboards.
+
+## Running it
+Build it with `stet build`. This tries it with a file in place of the provider:
+
+    mkdir -p tmp/feed
+    echo '{"events": [
+      {"seq": 1, "type": "goal", "match": "derby", "minute": 9, "scorer": "bo", "assist": "al"},
+      {"seq": 2, "type": "retraction", "retracts": 1},
+      {"seq": 3, "type": "goal", "match": "derby", "minute": 9, "scorer": "cy"}
+    ]}' > tmp/feed/live
+    python3 -m http.server 9000 --bind 127.0.0.1 --directory tmp/feed &
+    FEED_URL=http://127.0.0.1:9000 tmp/main &
+    sleep 3
+    curl 127.0.0.1:8080/matches/derby
+
+It prints:
+
+    {"match":"derby","revision":3,"elapsed":9,"players":[{"player":"cy","goals":1,"assists":0,"shots":0,"passes":0,"minutes":9}]}
+
+| Setting | Meaning |
+|-|-|
+| `FEED_URL` | The provider's address. Required |
+| `FEED_TOKEN` | A bearer token for the provider, if it needs one |
+| `DATA` | The folder for the saved events, `data` by default. They're all kept in memory too |
+| `HOST`, `PORT`, `HOSTS` | Where it listens, 127.0.0.1:8080 by default, and the names that it answers to |
+
+## Routes
+There's no sign-in, so anyone who can reach the server can read everything. No route writes.
+
+| Route | Reply |
+|-|-|
+| `GET /matches/ID` | The match's sheet, as above. `revision` is the last event that concerned it, and `elapsed` is its latest minute |
+| `GET /matches/ID/live` | Server-sent events named `sheet`: the whole sheet at once, and again at each new revision |
+| `GET /matches` | Up to 200 ids in `matches`. Pass `next` as `?from=` for more |
+| `GET /feed` | The number that it has `applied_through`, how many events are `held` past a gap, that `gap`, and the last 100 `unreadable` events that haven't been retracted |
+| `GET /healthz` | 200 while the server is up, even if the provider isn't |
+
+## The provider's API
+Both calls return `{"events": […]}`, in up to 16 MiB.
+- `GET /live?after=N&limit=500` has events after number N, and is polled twice a second. It may drop,
+  repeat or reorder them.
+- `GET /events?from=A&to=B` has those numbered A to B, including both. It's called to fill a gap.
+
+Every event has a `seq` and a `type`. All but a retraction have a `match` and a whole `minute`. The
+ids of matches and players are texts of 1 to 200 bytes.
+
+| `type` | Other fields |
+|-|-|
+| `pass`, `shot` | `player` |
+| `goal` | `scorer`, and optionally `assist` |
+| `foul` | `player`, and optionally `"sent_off": true` |
+| `substitution` | `off`, and optionally `on` |
+| `lineup` | `player`, which lists a starter before they touch the ball |
+| `retraction` | `retracts`, the `seq` of an earlier event |
+| Any other, such as `full_time` | None. It only moves the match's clock |
+
+## What's proved, and what's tested
+Proved, for the events as they were saved:
+- The goals, assists, shots and passes on a sheet equal a fresh count of the match's applied,
+  unretracted events, and it lists just the players whom those events name.
+- A sequence number that has already arrived changes nothing when it arrives again.
+- No event past a gap is counted. A gap is found whenever a held event waits for a missing one, and
+  every number in it is missing.
+- Minutes never exceed the latest minute of the match's counted events, or the minute of a counted
+  substitution that took the player off.
+
+Checked at every save: an event is never replaced or removed.
+
+Only tested:
+- The exact minutes within those limits, against a model that plays the match through.
+- Reading the provider's JSON, and writing a sheet as JSON.
+- That gaps are asked for until they're filled, through outages, crashes and disk faults.
+- That open dashboards are sent each change.
+- A season of 120,000 events through the built server, with a kill and 100 dashboards.
