@@ -32,6 +32,6 @@
 - Only a player's first spell counts, so one who goes off and comes back on gains no more minutes.
 - An event still counts if it's timed after its player went off.
 - A player leaves the sheet once every event that names them is retracted. A match stays listed.
-- A match with no applied event is 404, but its stream can be opened, and begins with an empty sheet.
-- Changes that come close together may reach a dashboard as one sheet.
+- A match with no applied event is 404, but its stream can be opened ahead of kick-off.
+- Changes that come close together may reach a dashboard as one event.
 - One address may have 100 streams open, and a further one gets 429.

@@ -2,7 +2,7 @@
 
 An HTTP service that reads a provider's feed of football events, and keeps each player's goals,
 assists, shots, passes and minutes for each match. It takes retracted events out again, asks the
-provider for any that went missing, and pushes the new numbers to open dashboards.
+provider for any that went missing, and tells open dashboards when the numbers change.
 
 ## Running it
 Build it with `stet build`. This tries it with a file in place of the provider:
@@ -35,7 +35,7 @@ There's no sign-in, so anyone who can reach the server can read everything. No r
 | Route | Reply |
 |-|-|
 | `GET /matches/ID` | The match's sheet, as above. `revision` is the last event that concerned it, and `elapsed` is its latest minute |
-| `GET /matches/ID/live` | Server-sent events named `sheet`: the whole sheet at once, and again at each new revision |
+| `GET /matches/ID/live` | Server-sent events named `changed`, one at once and one at each new revision. A dashboard reads the sheet again at each |
 | `GET /matches` | Up to 200 ids in `matches`. Pass `next` as `?from=` for more |
 | `GET /feed` | The number that it has `applied_through`, how many events are `held` past a gap, that `gap`, and the last 100 `unreadable` events that haven't been retracted |
 | `GET /healthz` | 200 while the server is up, even if the provider isn't |
@@ -75,5 +75,5 @@ Only tested:
 - The exact minutes within those limits, against a model that plays the match through.
 - Reading the provider's JSON, and writing a sheet as JSON.
 - That gaps are asked for until they're filled, through outages, crashes and disk faults.
-- That open dashboards are sent each change.
+- That open dashboards are told of each change.
 - A season of 120,000 events through the built server, with a kill and 100 dashboards.

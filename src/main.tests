@@ -1,7 +1,7 @@
 // These tests run the real server on a simulated network, disk and clock.
 import server/scenarios {
-  Peers, anonymous, becomes_true, checkpoint, consistently, peer_address, power_loss,
-  set_disk_fault, set_peer, start, wait,
+  OpenStream, Peers, Reply, anonymous, becomes_true, checkpoint, consistently, peer_address,
+  power_loss, set_disk_fault, set_peer, start, wait,
 }
 import ./fake_provider { FakeProvider, goal, pass, retraction }
 
@@ -203,26 +203,27 @@ test "an unreadable event holds nothing up, and is reported until it's retracted
   })
 }
 
-test "open dashboards are sent each change to their match, and no other" {
+fn open_dashboard() -> OpenStream { anonymous().stream("/matches/derby/live") }
+
+// Does what a dashboard does: waits to be told of a change, and then reads the sheet.
+fn next_sheet(dashboard: OpenStream, time: Duration = 2s) -> Reply {
+  expect dashboard.next(time).header("event") == "changed"
+  anonymous().get("/matches/derby")
+}
+
+test "open dashboards are told of each change to their match, and no other" {
   with_server(() => {
-    dashboards = [
-      anonymous().stream("/matches/derby/live"),
-      anonymous().stream("/matches/derby/live"),
-    ]
-    for dashboard in dashboards {
-      expect dashboard.next(1s).body == `{"match":"derby","revision":0,"elapsed":0,"players":[]}`
-    }
+    dashboards = [open_dashboard(), open_dashboard()]
+    for dashboard in dashboards { expect next_sheet(dashboard).status() == 404 }
 
     Peers.publish([goal(9, "bo", "al")])
     for dashboard in dashboards {
-      expect dashboard.next(2s).text_at("players.1.player") == "bo"
+      expect next_sheet(dashboard).text_at("players.1.player") == "bo"
     }
 
     Peers.publish([retraction(1), goal(9, "cy", "al")])
     for dashboard in dashboards {
-      corrected = dashboard.next(2s)
-      expect corrected.text_at("players.1.player") == "cy"
-      expect corrected.body == anonymous().get("/matches/derby").body
+      expect next_sheet(dashboard).text_at("players.1.player") == "cy"
     }
 
     Peers.publish([pass(10, "di").replace("derby", "cup")])
@@ -231,18 +232,18 @@ test "open dashboards are sent each change to their match, and no other" {
   })
 }
 
-test "a dashboard is sent nothing past a gap until it's filled" {
+test "a dashboard is told of nothing past a gap until it's filled" {
   with_server(() => {
     Peers.publish(passes(1))
     expect catches_up(1)
-    dashboard = anonymous().stream("/matches/derby/live")
-    expect dashboard.next(1s).int_at("players.0.passes") == 1
+    dashboard = open_dashboard()
+    expect next_sheet(dashboard).int_at("players.0.passes") == 1
 
     Peers.withhold(2)
     Peers.publish(passes(2))
     expect dashboard.read_for(5s).is_empty()
     Peers.stop_withholding()
-    expect dashboard.next(15s).int_at("players.0.passes") == 3
+    expect next_sheet(dashboard, 15s).int_at("players.0.passes") == 3
   })
 }
 

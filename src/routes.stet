@@ -1,9 +1,7 @@
 // What analysts' dashboards can ask for. No route changes anything.
 import error
 import json { Json }
-import sse
 import server/http { Anyone, Request, WithSlashes }
-import server/rules
 import server/updates
 import server/verbs { Verbs }
 import ./event { MatchId, Seq }
@@ -52,30 +50,11 @@ fn show_match(_: Anyone, request: Request, id: WithSlashes) -> Sheet {
   })
 }
 
-// Sends the whole sheet at once, and again when it has a new revision, so a dashboard that
-// reconnects has nothing to catch up on. It may be opened before the match's first event.
+// Tells a dashboard to read the sheet, at once and again at each new revision, so one that
+// reconnects misses nothing. It may be opened before the match's first event.
 fn watch_match(_: Anyone, edit out: http.Stream, request: Request, id: WithSlashes) {
   match_id = error.found(MatchId.of(id.text))
-  nothing_sent: Int? = none
-  updates.stream(
-    request,
-    rules.no_caller(),
-    updates.Options {},
-    edit out,
-    nothing_sent,
-    () => (database.state(), database.members()),
-    (state, sent, events) => {
-      revision = state.ledger.revision(match_id)
-      if sent != revision {
-        events.push(sse.Event {
-          name: "sheet",
-          data: json.encode(sheet_for(state.ledger, match_id)),
-        })
-
-        sent = revision
-      }
-
-      :wait
-    },
-  )
+  updates.notify_on_change(request, "", edit out, () => {
+    some(database.state().ledger.revision(match_id))
+  })
 }

@@ -112,16 +112,16 @@ def check_counts():
     assert +found == expected and not -found, "the counts differ from a fresh count"
 
 
-def next_sheet(stream):
-    return json.loads(next(line for line in stream if line.startswith(b"data:"))[5:])
+def hears_of_change(stream):
+    return any(line == b"event: changed\n" for line in stream)
 
 
 def check_dashboards():
     streams = [request("/matches/final/live") for _ in range(100)]
-    assert all(next_sheet(stream)["players"] == [] for stream in streams)
+    assert all(hears_of_change(stream) for stream in streams)
     publish(type="goal", match="final", minute=3, scorer="p1", assist="p2")
-    assert all(next_sheet(stream)["players"][0]["goals"] == 1 for stream in streams)
     for stream in streams:
+        assert hears_of_change(stream) and get("/matches/final")["players"][0]["goals"] == 1
         stream.close()
 
 
