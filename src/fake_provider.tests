@@ -80,6 +80,16 @@ pub fn goal(minute: Int, scorer: Str, assist: Str) -> Text {
   play("goal", minute).put("scorer", scorer).put("assist", assist).finish()
 }
 
+pub fn substitution(minute: Int, off: Str, on: Str) -> Text {
+  play("substitution", minute).put("off", off).put("on", on).finish()
+}
+
+pub fn foul(minute: Int, player: Str, sent_off: Bool) -> Text {
+  play("foul", minute).put("player", player).put("sent_off", sent_off).finish()
+}
+
+pub fn full_time(minute: Int) -> Text { play("full_time", minute).finish() }
+
 pub fn retraction(seq: Int) -> Text {
   json.object().put("type", "retraction").put("retracts", seq).finish()
 }

@@ -2,7 +2,7 @@
 """Runs the built server against a provider on real sockets, with a club's season of events.
 
 EVENTS sets how many there are. The live feed drops and repeats some, the server is killed on the
-way, and every match's counts are then compared with a fresh count.
+way, and every match's sheet is then compared with a fresh count.
 """
 import collections
 import http.server
@@ -18,6 +18,8 @@ import urllib.request
 EVENTS = int(os.environ.get("EVENTS", 120_000))
 EVENTS_PER_MATCH = 2_000
 LARGEST_PAGE_BYTES = 16 << 20
+WEIGHTS = {"pass": 90, "shot": 3, "foul": 3, "goal": 1, "substitution": 0.5, "retraction": 3}
+ROLES = ["player", "scorer", "assist", "off", "on"]  # the fields that name a player
 
 feed = []  # Event n is at n - 1.
 dropped = set()
@@ -25,7 +27,7 @@ oversized_pages = []  # The live feed sends each of these once, whatever it was 
 
 
 def publish(**event):
-    feed.append({"seq": len(feed) + 1, **event})
+    feed.append({**event, "seq": len(feed) + 1})
 
 
 def publish_season():
@@ -34,14 +36,30 @@ def publish_season():
         match, step = divmod(len(feed), EVENTS_PER_MATCH)
         where = {"match": f"m{match}", "minute": step * 95 // EVENTS_PER_MATCH}
         first, second = (f"p{n}" for n in rng.sample(range(22), 2))
-        [kind] = rng.choices(["pass", "shot", "foul", "goal", "retraction"], [90, 3, 3, 1, 3])
+        [kind] = rng.choices(list(WEIGHTS), list(WEIGHTS.values()))
         if kind == "retraction" and feed:
             publish(type=kind, retracts=rng.randint(1, len(feed)))
         elif kind == "goal":
             publish(type=kind, scorer=first, assist=second, **where)
+        elif kind == "substitution":
+            off, on = (f"p{n}" for n in rng.sample(range(30), 2))
+            publish(type=kind, off=off, on=on, **where)
+        elif kind == "foul":
+            publish(type=kind, player=first, sent_off=rng.random() < 0.05, **where)
         else:
             publish(type=kind, player=first, **where)
-    dropped.update(rng.sample(range(1, EVENTS), EVENTS // 1000))
+
+    # A third of the substitutions and sendings off were wrong, and half of those are corrected.
+    for move in [event for event in feed if player_leaving(event)]:
+        if rng.random() < 1 / 3:
+            publish(type="retraction", retracts=move["seq"])
+            if rng.random() < 1 / 2:
+                publish(**{**move, "minute": rng.randrange(95)})
+    dropped.update(rng.sample(range(1, len(feed)), EVENTS // 1000))
+
+
+def player_leaving(event):
+    return event["player"] if event.get("sent_off") else event.get("off")
 
 
 class Provider(http.server.BaseHTTPRequestHandler):
@@ -92,24 +110,49 @@ def wait_until_applied(seq):
     print(f"reached {seq} in {time.monotonic() - began:.1f} s")
 
 
-def check_counts():
-    retracted = {event["retracts"] for event in feed if event["type"] == "retraction"}
-    expected = collections.Counter()
-    for event in feed:
-        if event["seq"] in retracted:
-            continue
-        if event["type"] == "goal":
-            expected[event["match"], event["scorer"], "goals"] += 1
-            expected[event["match"], event["assist"], "assists"] += 1
-        elif name := {"pass": "passes", "shot": "shots"}.get(event["type"]):
-            expected[event["match"], event["player"], name] += 1
+def minutes_played(moves, player, elapsed):
+    """Plays the match through a minute at a time, until the player first goes off."""
+    played, has_come_on = 0, False
+    for minute in range(elapsed + 1):
+        now = [move for move in moves if move["minute"] == minute]
+        if not has_come_on and any(move.get("on") == player for move in now):
+            played, has_come_on = 0, True
+        if minute == elapsed or any(player_leaving(move) == player for move in now):
+            return played
+        played += 1
 
-    found = collections.Counter()
-    for match in {match for match, _, _ in expected}:
-        for line in get(f"/matches/{match}")["players"]:
-            for name in ["goals", "assists", "shots", "passes"]:
-                found[match, line["player"], name] = line[name]
-    assert +found == expected and not -found, "the counts differ from a fresh count"
+
+def fresh_count(plays, elapsed):
+    roles = collections.Counter(
+        (play["type"], role, play[role]) for play in plays for role in ROLES if role in play
+    )
+    moves = [play for play in plays if player_leaving(play)]
+    return [
+        {
+            "player": player,
+            "goals": roles["goal", "scorer", player],
+            "assists": roles["goal", "assist", player],
+            "shots": roles["shot", "player", player],
+            "passes": roles["pass", "player", player],
+            "minutes": minutes_played(moves, player, elapsed),
+        }
+        for player in sorted({player for _, _, player in roles})
+    ]
+
+
+def check_sheets():
+    retracted = {event["retracts"] for event in feed if event["type"] == "retraction"}
+    matches = collections.defaultdict(list)
+    for event in feed:
+        if "match" in event and event["seq"] not in retracted:
+            matches[event["match"]].append(event)
+
+    for match, plays in matches.items():
+        sheet = get(f"/matches/{match}")
+        elapsed = max(play["minute"] for play in plays)
+        expected = fresh_count(plays, elapsed)
+        assert sheet["elapsed"] == elapsed, f"{match} has run {elapsed} minutes: {sheet}"
+        assert sheet["players"] == expected, f"{match} should have {expected}: {sheet}"
 
 
 def hears_of_change(stream):
@@ -150,9 +193,9 @@ def main():
         server.kill()
         server.wait()
         server = start(feed_url)
-        wait_until_applied(EVENTS)
+        wait_until_applied(len(feed))
         check_dashboards()
-        check_counts()
+        check_sheets()
         check_largest_page()
         server.terminate()
         assert server.wait(30) == 0, "the server didn't stop cleanly"
