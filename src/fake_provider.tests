@@ -67,9 +67,9 @@ fn number(request: PeerRequest, name: Str) -> Int {
 
 fn numbered(seq: Int, event: Str) -> Text { "\{\"seq\":{seq},{event[1..]}" }
 
-// Every play is in the match "derby".
-fn play(kind: Str, minute: Int) -> json.Writer {
-  json.object().put("type", kind).put("match", "derby").put("minute", minute)
+// The fields that every play has.
+pub fn play(kind: Str, minute: Int, match_id: Str = "derby") -> json.Writer {
+  json.object().put("type", kind).put("match", match_id).put("minute", minute)
 }
 
 pub fn pass(minute: Int, player: Str) -> Text {

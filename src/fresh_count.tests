@@ -5,13 +5,13 @@ import ./ledger { Ledger }
 import ./sheet { Line, Sheet, sheet_for }
 
 // There are few of each, so that generated events often overlap.
-type Fixture = cup | derby
-type Player = al | bo | cy
-type Number = Int where 1 <= it <= 30
-type Time = Int where 0 <= it <= 9
+pub type Fixture = cup | derby
+pub type Player = al | bo | cy
+pub type Number = Int where 1 <= it <= 30
+pub type Time = Int where 0 <= it <= 9
 
-type Deed = pass | shot | goal | foul | red_card | substitution | lineup | other
-type Happening = play(Fixture, Time, Deed, Player, Player?) | retraction(Number) | unreadable
+pub type Deed = pass | shot | goal | foul | red_card | substitution | lineup | other
+pub type Happening = play(Fixture, Time, Deed, Player, Player?) | retraction(Number) | unreadable
 
 // An event arrives with the first number that's missing, or with any, which may be a repeat.
 type Arrival = in_turn(Happening) | numbered(Number, Happening)
@@ -39,7 +39,7 @@ fn Deed.action(self, player: Str, other: Str?) -> Action {
   }
 }
 
-data Fact { minute: Int, deed: Deed, first: Player, second: Player? }
+pub data Fact { minute: Int, deed: Deed, first: Player, second: Player? }
 
 fn first_missing(arrived: Map<Int, Happening>) -> Int {
   var seq = 1
@@ -48,7 +48,7 @@ fn first_missing(arrived: Map<Int, Happening>) -> Int {
 }
 
 // Returns a match's plays that come before the first gap, and that nothing before it retracts.
-fn unretracted(arrived: Map<Int, Happening>, fixture: Fixture) -> Map<Int, Fact> {
+pub fn unretracted(arrived: Map<Int, Happening>, fixture: Fixture) -> Map<Int, Fact> {
   gap = first_missing(arrived)
   var facts = Map<Int, Fact>()
   for seq, happening in arrived {
@@ -88,7 +88,7 @@ fn minutes(facts: Map<Int, Fact>, player: Player, elapsed: Int) -> Int {
   played
 }
 
-fn expect_fresh_count(sheet: Sheet, facts: Map<Int, Fact>) {
+pub fn expect_fresh_count(sheet: Sheet, facts: Map<Int, Fact>) {
   elapsed = facts.values().map(it => it.minute).max() else 0
   expect sheet.elapsed == elapsed
   expect sheet.players
