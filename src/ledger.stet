@@ -5,7 +5,7 @@ import server/store
 import ./counts { Counts, players_in }
 import ./event { Event, MatchId, Minute, Play, PlayerId, Seq, max_seq }
 import ./minutes { player_joining, player_leaving }
-import ./soundness { counted_play, is_elapsed_time, is_sound, is_waiting, substitutes_off }
+import ./soundness { brings_on, counted_play, is_elapsed_time, is_sound, is_waiting, takes_off }
 
 pub type Status =
   | held  // It has arrived, and waits for the events before it.
@@ -139,9 +139,14 @@ pub fn Ledger.elapsed(self, match_id: MatchId) -> Minute {
 // Returns the counted plays that take a player on or off.
 pub fn Ledger.moves(self, match_id: MatchId, player: PlayerId) -> List<Play> {
   claim every seq: Seq {
-    if counted_play(self, match_id, seq) is some(play) and substitutes_off(play, player) {
+    if counted_play(self, match_id, seq) is some(play)
+        and (takes_off(play, player) or brings_on(play, player)) {
       result.has(play)
     }
+  }
+
+  claim every play in result {
+    any seq: Seq { counted_play(self, match_id, seq) == play }
   }
 
   @entries.all_with_key(it => it.moves, (match_id, player)).values().map(it => it.indexed_play())

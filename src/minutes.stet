@@ -1,6 +1,6 @@
 // How long a player has been on the pitch.
 import ./event { Action, Minute, Play, PlayerId }
-import ./soundness { substitutes_off }
+import ./soundness { brings_on, takes_off }
 
 pub fn player_leaving(action: Action) -> PlayerId? {
   match action {
@@ -16,18 +16,32 @@ pub fn player_joining(action: Action) -> PlayerId? {
 
 // `moves` has the match's plays that take the player on or off, in any order. Only their first
 // spell counts, so that the minutes never pass a substitution off.
-pub fn minutes_played(moves: [Play], player: PlayerId, elapsed: Minute) -> Minute {
+pub fn spell_end(moves: [Play], player: PlayerId, elapsed: Minute) -> Minute {
   claim result <= elapsed
   claim every move in moves {
-    if substitutes_off(move, player) { result <= move.minute }
+    if takes_off(move, player) { result <= move.minute }
   }
 
-  // A player who neither came on nor went off has played all of it.
-  claim if moves.is_empty() { result == elapsed }
+  claim result == elapsed or any move in moves { takes_off(move, player) and move.minute == result }
 
   var end = elapsed
   for move in moves {
     if player_leaving(move.action) == player { end = min(end, move.minute) }
+  }
+
+  end
+}
+
+// Returns when the player first came on, or none if they hadn't by `end`, and so were a starter.
+pub fn came_on_at(moves: [Play], player: PlayerId, end: Minute) -> Minute? {
+  claim if result is some(minute) {
+    minute <= end and any move in moves { brings_on(move, player) and move.minute == minute }
+  }
+
+  claim every move in moves {
+    if brings_on(move, player) {
+      if result is some(minute) { minute <= move.minute } else { move.minute > end }
+    }
   }
 
   var came_on: Minute? = none
@@ -37,6 +51,5 @@ pub fn minutes_played(moves: [Play], player: PlayerId, elapsed: Minute) -> Minut
     }
   }
 
-  // A player whom no substitution had brought on by then started the match.
-  end - (came_on else 0)
+  came_on
 }

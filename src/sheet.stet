@@ -3,9 +3,10 @@ import json { Json }
 import ./counts { Counts }
 import ./event { MatchId, Minute, PlayerId, Seq }
 import ./ledger { Ledger }
-import ./minutes { minutes_played }
+import ./minutes { came_on_at, spell_end }
 import ./soundness {
-  counted_play, is_elapsed_time, is_fresh_count, is_sound, plays_naming, substitutes_off,
+  counted_play, ends_spell, is_elapsed_time, is_fresh_count, is_sound, is_time_played, off_at,
+  on_at, plays_naming, sends_off, starts_spell, substitutes_off,
 }
 
 pub data Sheet { match_id: MatchId, revision: Int, elapsed: Minute, players: List<Line> }
@@ -25,6 +26,10 @@ pub fn sheet_for(ledger: Ledger, match_id: MatchId) -> Sheet {
   claim is_elapsed_time(ledger, match_id, result.elapsed)
   claim every line in result.players { line.minutes <= result.elapsed }
   claim every line in result.players { stops_at_substitution(ledger, match_id, line) }
+  claim every line in result.players {
+    is_time_played(ledger, match_id, line.player, result.elapsed, line.minutes)
+  }
+
   claim if is_sound(ledger) {
     every line in result.players { shows_fresh_count(ledger, match_id, line) }
   }
@@ -46,7 +51,7 @@ pub fn sheet_for(ledger: Ledger, match_id: MatchId) -> Sheet {
     assists: counts.assists,
     shots: counts.shots,
     passes: counts.passes,
-    minutes: minutes_played(ledger.moves(match_id, player), player, elapsed),
+    minutes: minutes_played(ledger, match_id, player, elapsed),
   })
 
   // The walk misses none of the match's players.
@@ -63,6 +68,17 @@ pub fn sheet_for(ledger: Ledger, match_id: MatchId) -> Sheet {
   }
 
   Sheet { match_id, revision: ledger.revision(match_id), elapsed, players }
+}
+
+fn minutes_played(ledger: Ledger, match_id: MatchId, player: PlayerId, elapsed: Minute) -> Minute {
+  claim is_time_played(ledger, match_id, player, elapsed, result)
+
+  moves = ledger.moves(match_id, player)
+  end = spell_end(moves, player, elapsed)
+  start = came_on_at(moves, player, end) else 0
+  prove ends_spell(ledger, match_id, player, elapsed, end)
+  prove starts_spell(ledger, match_id, player, end, start)
+  end - start
 }
 
 spec fn stops_at_substitution(ledger: Ledger, match_id: MatchId, line: Line) -> Bool {
@@ -82,4 +98,46 @@ spec fn shows_fresh_count(ledger: Ledger, match_id: MatchId, line: Line) -> Bool
   }
 
   is_fresh_count(ledger, match_id, line.player, shown)
+}
+
+// What would wrong a player, however their spell is worked out.
+pub proof fn minutes_are_fair(ledger: Ledger, match_id: MatchId, line: Line) {
+  require sheet_for(ledger, match_id).players.has(line)
+
+  spec elapsed = sheet_for(ledger, match_id).elapsed
+  spec player = line.player
+
+  // Nobody gains minutes after being sent off.
+  claim every seq: Seq {
+    if counted_play(ledger, match_id, seq) is some(play) and sends_off(play, player) {
+      line.minutes <= play.minute
+    }
+  }
+
+  // A substitute gains none on the bench, and loses none after coming on.
+  claim every seq: Seq {
+    if on_at(ledger, match_id, player, seq) is some(minute)
+        and (every other: Seq {
+          other == seq or on_at(ledger, match_id, player, other) is none
+        }) {
+      (if stays_until(ledger, match_id, player, minute) { line.minutes <= elapsed - minute })
+        and every until in minute..=elapsed {
+          if stays_until(ledger, match_id, player, until) { line.minutes >= until - minute }
+        }
+    }
+  }
+
+  // A starter loses none before going off.
+  claim if (every seq: Seq { on_at(ledger, match_id, player, seq) is none }) {
+    every until in 0..=elapsed {
+      if stays_until(ledger, match_id, player, until) { line.minutes >= until }
+    }
+  }
+}
+
+// Whether nothing takes the player off before this minute.
+spec fn stays_until(ledger: Ledger, match_id: MatchId, player: PlayerId, minute: Int) -> Bool {
+  every seq: Seq {
+    minute <= (off_at(ledger, match_id, player, seq) else minute)
+  }
 }

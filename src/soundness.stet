@@ -1,6 +1,6 @@
 // What a ledger has to be like at all times, in the spec's terms. Only claims use these.
 import ./counts { Counts }
-import ./event { Action, MatchId, Play, PlayerId, Seq, max_seq }
+import ./event { Action, MatchId, Minute, Play, PlayerId, Seq, max_seq }
 import ./ledger { Entry, Ledger }
 
 pub spec fn is_sound(ledger: Ledger) -> Bool {
@@ -117,9 +117,77 @@ pub spec fn substitutes_off(play: Play, player: PlayerId) -> Bool {
   play.action is :substitution(change) and change.off == player
 }
 
+pub spec fn sends_off(play: Play, player: PlayerId) -> Bool {
+  play.action is :foul(foul) and foul.sent_off and foul.player == player
+}
+
+pub spec fn takes_off(play: Play, player: PlayerId) -> Bool {
+  substitutes_off(play, player) or sends_off(play, player)
+}
+
+pub spec fn brings_on(play: Play, player: PlayerId) -> Bool {
+  play.action is :substitution(change) and change.on == player
+}
+
 // Whether `minute` is the latest of the match's counted plays, or 0 if it has none.
 pub spec fn is_elapsed_time(ledger: Ledger, match_id: MatchId, minute: Int) -> Bool {
   (every seq: Seq {
     (counted_play(ledger, match_id, seq)?.minute else 0) <= minute
   }) and (minute == 0 or any seq: Seq { counted_play(ledger, match_id, seq)?.minute == minute })
+}
+
+// The minute at which this event takes the player off, if it's counted and does so.
+pub spec fn off_at(ledger: Ledger, match_id: MatchId, player: PlayerId, seq: Seq) -> Minute? {
+  play = counted_play(ledger, match_id, seq) else return none
+  if takes_off(play, player) { play.minute } else { none }
+}
+
+// The minute at which this event brings the player on, if it's counted and does so.
+pub spec fn on_at(ledger: Ledger, match_id: MatchId, player: PlayerId, seq: Seq) -> Minute? {
+  play = counted_play(ledger, match_id, seq) else return none
+  if brings_on(play, player) { play.minute } else { none }
+}
+
+// A player's spell ends when they first go off, or else runs to the match's latest minute.
+pub spec fn ends_spell(
+  ledger: Ledger,
+  match_id: MatchId,
+  player: PlayerId,
+  elapsed: Int,
+  end: Int,
+) -> Bool {
+  end <= elapsed
+    and (every seq: Seq { end <= (off_at(ledger, match_id, player, seq) else end) })
+    and (end == elapsed or any seq: Seq { off_at(ledger, match_id, player, seq) == end })
+}
+
+// It starts when they first come on, or at kick-off if they haven't come on by its end.
+pub spec fn starts_spell(
+  ledger: Ledger,
+  match_id: MatchId,
+  player: PlayerId,
+  end: Int,
+  start: Int,
+) -> Bool {
+  came_on = start <= end
+    and (any seq: Seq { on_at(ledger, match_id, player, seq) == start })
+    and (every seq: Seq { start <= (on_at(ledger, match_id, player, seq) else start) })
+  started = start == 0 and every seq: Seq {
+    if on_at(ledger, match_id, player, seq) is some(minute) { minute > end }
+  }
+
+  came_on or started
+}
+
+pub spec fn is_time_played(
+  ledger: Ledger,
+  match_id: MatchId,
+  player: PlayerId,
+  elapsed: Int,
+  minutes: Int,
+) -> Bool {
+  any end: Minute {
+    ends_spell(ledger, match_id, player, elapsed, end)
+      and starts_spell(ledger, match_id, player, end, start: end - minutes)
+  }
 }
