@@ -42,9 +42,15 @@ pub fn sheet_for(ledger: Ledger, match_id: MatchId) -> Sheet {
     }
   }
 
+  // The ids rise, so it lists nobody twice.
+  claim every later in 0..result.players.size {
+    every earlier in 0..later {
+      result.players[earlier].player < result.players[later].player
+    }
+  }
+
   elapsed = ledger.elapsed(match_id)
-  rows = ledger.counts.all().under(match_id).to_list()
-  named = rows.filter(((_, counts)) => counts.mentions != 0)
+  named = named_rows(ledger, match_id)
   players = named.map((((_, player), counts)) => Line {
     player,
     goals: counts.goals,
@@ -54,20 +60,47 @@ pub fn sheet_for(ledger: Ledger, match_id: MatchId) -> Sheet {
     minutes: minutes_played(ledger, match_id, player, elapsed),
   })
 
-  // The walk misses none of the match's players.
-  prove every player: PlayerId {
+  Sheet { match_id, revision: ledger.revision(match_id), elapsed, players }
+}
+
+// Returns the totals of the players whom a counted play names.
+fn named_rows(ledger: Ledger, match_id: MatchId) -> List<((MatchId, PlayerId), Counts)> {
+  claim every (key, counts) in result {
+    key.0 == match_id and ledger.counts.row(key) == counts and counts.mentions != 0
+  }
+
+  claim every player: PlayerId {
     if ledger.counts.row((match_id, player)) is some(counts) and counts.mentions != 0 {
-      players.any(line => line.player == player)
-    }
-  } by {
-    if ledger.counts.row((match_id, player)) is some(counts) and counts.mentions != 0 {
-      prove rows.map(row => row.0).has((match_id, player))
-      prove rows.has(((match_id, player), counts))
-      prove named.has(((match_id, player), counts))
+      result.has(((match_id, player), counts))
     }
   }
 
-  Sheet { match_id, revision: ledger.revision(match_id), elapsed, players }
+  claim every later in 0..result.size {
+    every earlier in 0..later { result[earlier].0.1 < result[later].0.1 }
+  }
+
+  rows = ledger.counts.all().under(match_id).to_list()
+  prove every j in 0..rows.size {
+    every i in 0..j { rows[i].0 < rows[j].0 }
+  }
+
+  prove every row in rows { row.0.0 == match_id }
+  prove every j in 0..rows.size {
+    every i in 0..j { rows[i].0.1 < rows[j].0.1 }
+  }
+
+  // The walk misses none of the match's players.
+  prove every player: PlayerId {
+    if ledger.counts.row((match_id, player)) is some(counts) {
+      rows.has(((match_id, player), counts))
+    }
+  } by {
+    if ledger.counts.row((match_id, player)) is not none {
+      prove rows.map(row => row.0).has((match_id, player))
+    }
+  }
+
+  rows.filter(((_, counts)) => counts.mentions != 0)
 }
 
 fn minutes_played(ledger: Ledger, match_id: MatchId, player: PlayerId, elapsed: Minute) -> Minute {
