@@ -5,7 +5,9 @@ import server/store
 import ./counts { Counts, players_in }
 import ./event { Event, MatchId, Minute, Play, PlayerId, Seq, max_seq }
 import ./minutes { player_joining, player_leaving }
-import ./soundness { brings_on, counted_play, is_elapsed_time, is_sound, is_waiting, takes_off }
+import ./soundness {
+  brings_on, counted_play, is_elapsed_time, is_sound, is_waiting, revises_changes, takes_off,
+}
 
 pub type Status =
   | held  // It has arrived, and waits for the events before it.
@@ -57,6 +59,7 @@ pub data Gap is Json { from: Seq, to: Seq }
 // Holds an event until its turn. The first event to arrive with a number is the one that's kept.
 pub fn Ledger.receive(edit self, seq: Seq, event: Event) {
   claim if is_sound(old self) { is_sound(self) }
+  claim if is_sound(old self) { revises_changes(old self, self) }
 
   // A repeat changes nothing, and anything else is kept.
   claim if (old self).entries.row(seq) is none {
@@ -71,6 +74,7 @@ pub fn Ledger.receive(edit self, seq: Seq, event: Event) {
 // Applies held events in order, until it comes to a gap or has applied `limit` of them.
 pub fn Ledger.apply_ready(edit self, limit: Size) {
   claim if is_sound(old self) { is_sound(self) }
+  claim if is_sound(old self) { revises_changes(old self, self) }
 
   // It only stops early at a gap.
   claim @applied_through == old @applied_through + limit or is_waiting(self)
@@ -85,6 +89,7 @@ pub fn Ledger.apply_ready(edit self, limit: Size) {
 // Returns false if the next event hasn't arrived.
 fn Ledger.apply_next(edit self) -> Bool {
   claim if is_sound(old self) { is_sound(self) }
+  claim if is_sound(old self) { revises_changes(old self, self) }
   claim if result { @applied_through == old @applied_through + 1 } else { is_waiting(self) }
 
   seq = Seq.of(@applied_through + 1) else return false

@@ -1,12 +1,15 @@
 // A match's statistics, as a dashboard is shown them.
+part sheet_lemmas
+
 import json { Json }
 import ./counts { Counts }
 import ./event { MatchId, Minute, PlayerId, Seq }
 import ./ledger { Ledger }
 import ./minutes { came_on_at, spell_end }
 import ./soundness {
-  counted_play, ends_spell, is_elapsed_time, is_fresh_count, is_sound, is_time_played, off_at,
-  on_at, plays_naming, sends_off, starts_spell, substitutes_off,
+  counted_play, ends_spell, is_elapsed_time, is_fresh_count, is_sound, is_time_played, is_unchanged,
+  off_at, on_at, plays_naming, revises_changes, revision_of, sends_off, starts_spell,
+  substitutes_off,
 }
 
 pub data Sheet { match_id: MatchId, revision: Int, elapsed: Minute, players: List<Line> }
@@ -23,6 +26,7 @@ pub data Line {
 
 // Lists the players in the order of their ids.
 pub fn sheet_for(ledger: Ledger, match_id: MatchId) -> Sheet {
+  claim result.match_id == match_id and result.revision == revision_of(ledger, match_id)
   claim is_elapsed_time(ledger, match_id, result.elapsed)
   claim every line in result.players { line.minutes <= result.elapsed }
   claim every line in result.players { stops_at_substitution(ledger, match_id, line) }
@@ -131,46 +135,4 @@ spec fn shows_fresh_count(ledger: Ledger, match_id: MatchId, line: Line) -> Bool
   }
 
   is_fresh_count(ledger, match_id, line.player, shown)
-}
-
-// What would wrong a player, however their spell is worked out.
-pub proof fn minutes_are_fair(ledger: Ledger, match_id: MatchId, line: Line) {
-  require sheet_for(ledger, match_id).players.has(line)
-
-  spec elapsed = sheet_for(ledger, match_id).elapsed
-  spec player = line.player
-
-  // Nobody gains minutes after being sent off.
-  claim every seq: Seq {
-    if counted_play(ledger, match_id, seq) is some(play) and sends_off(play, player) {
-      line.minutes <= play.minute
-    }
-  }
-
-  // A substitute gains none on the bench, and loses none after coming on.
-  claim every seq: Seq {
-    if on_at(ledger, match_id, player, seq) is some(minute)
-        and (every other: Seq {
-          other == seq or on_at(ledger, match_id, player, other) is none
-        }) {
-      (if stays_until(ledger, match_id, player, minute) { line.minutes <= elapsed - minute })
-        and every until in minute..=elapsed {
-          if stays_until(ledger, match_id, player, until) { line.minutes >= until - minute }
-        }
-    }
-  }
-
-  // A starter loses none before going off.
-  claim if (every seq: Seq { on_at(ledger, match_id, player, seq) is none }) {
-    every until in 0..=elapsed {
-      if stays_until(ledger, match_id, player, until) { line.minutes >= until }
-    }
-  }
-}
-
-// Whether nothing takes the player off before this minute.
-spec fn stays_until(ledger: Ledger, match_id: MatchId, player: PlayerId, minute: Int) -> Bool {
-  every seq: Seq {
-    minute <= (off_at(ledger, match_id, player, seq) else minute)
-  }
 }

@@ -4,7 +4,10 @@ import ./event { Action, MatchId, Minute, Play, PlayerId, Seq, max_seq }
 import ./ledger { Entry, Ledger }
 
 pub spec fn is_sound(ledger: Ledger) -> Bool {
-  stops_at_gaps(ledger) and honors_retractions(ledger) and matches_fresh_count(ledger)
+  stops_at_gaps(ledger)
+    and honors_retractions(ledger)
+    and matches_fresh_count(ledger)
+    and has_sound_revisions(ledger)
 }
 
 pub proof fn new_ledger_is_sound() { claim is_sound(Ledger.new()) }
@@ -99,6 +102,43 @@ spec fn credited(action: Action, statistic: Statistic) -> PlayerId? {
     (:shot, :shot(solo)) | (:pass, :pass(solo)) => solo.player
     else => none
   }
+}
+
+// A match's revision is an applied event, and none of its counted plays came later.
+spec fn has_sound_revisions(ledger: Ledger) -> Bool {
+  every match_id: MatchId {
+    revision_of(ledger, match_id) <= ledger.applied_through and every seq: Seq {
+      if counted_play(ledger, match_id, seq) is not none { seq <= revision_of(ledger, match_id) }
+    }
+  }
+}
+
+pub spec fn revision_of(ledger: Ledger, match_id: MatchId) -> Int {
+  ledger.revisions.row(match_id) else 0
+}
+
+// Each match either has a higher revision than before, or is just as it was.
+pub spec fn revises_changes(before: Ledger, after: Ledger) -> Bool {
+  every match_id: MatchId {
+    revision_of(after, match_id) > revision_of(before, match_id)
+      or is_unchanged(before, after, match_id)
+  }
+}
+
+pub spec fn is_unchanged(before: Ledger, after: Ledger, match_id: MatchId) -> Bool {
+  revision_of(after, match_id) == revision_of(before, match_id)
+    and (every seq: Seq {
+      counted_play(after, match_id, seq) == counted_play(before, match_id, seq)
+    })
+    and (every player: PlayerId {
+      after.counts.row((match_id, player)) == before.counts.row((match_id, player))
+    })
+}
+
+// A dashboard may only look after many changes.
+pub proof fn revising_carries_over(first: Ledger, second: Ledger, third: Ledger) {
+  require revises_changes(first, second), revises_changes(second, third)
+  claim revises_changes(first, third)
 }
 
 // Whether the next event has yet to arrive.

@@ -2,7 +2,7 @@
 import server/saved_state { Tx }
 import server/store
 import ./ledger { Ledger }
-import ./soundness { is_sound }
+import ./soundness { is_sound, revises_changes }
 
 pub type State { pub ledger: Ledger = Ledger.new() }
 pub State is store.Tables
@@ -23,6 +23,9 @@ pub State is saved_state.Stored {
     if not tx.skips_proof {
       // No change leaves a total that differs from a fresh count, or counts anything past a gap.
       proved require if is_sound(before.ledger) { is_sound(after.ledger) }
+
+      // Dashboards only hear of a change through its match's revision.
+      proved require if is_sound(before.ledger) { revises_changes(before.ledger, after.ledger) }
     }
   }
 }
