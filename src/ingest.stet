@@ -4,9 +4,10 @@ import error
 import settings
 import tasks
 import server/http
-import server/jobs
+import server/jobs { Queue }
 import server/rules
 import server/saved_state { Tx }
+import ./catch_up { CatchUp }
 import ./event { Event, Seq }
 import ./provider { Provider }
 import ./state { State, database }
@@ -16,13 +17,6 @@ const longest_retry_delay = 10s
 
 // The most events that one change saves or applies, since other changes wait for it.
 const batch_size = 500
-
-// While any event is held, this queue has one job, which works through the gaps in order. The job
-// holds nothing, since the ledger says what's missing at each try.
-data CatchUp {}
-CatchUp is jobs.Queue { name = "catch-up" }
-
-const job_owner = "feed"
 
 pub fn add_tasks(edit router: http.Router<()>) {
   options = jobs.Options { waits: [1s, 2s, 5s, longest_retry_delay], give_up: :not_ever }
@@ -69,21 +63,17 @@ fn fill_gap() fails error.Error {
   }
 }
 
-// This runs in the change that removes the job.
-fn keep_catching_up(edit state: State, edit tx: Tx, _job: Text, _outcome: ()) {
+// This runs in the change that removes the job. If events are still held, the store adds another.
+fn keep_catching_up(edit state: State, edit _tx: Tx, _job: Text, _outcome: ()) {
   state.ledger.apply_ready(batch_size)
-  if state.ledger.held_count() > 0 { CatchUp {}.add(edit tx, job_owner, "") }
 }
 
 // It's safe to save the same events again, or from two tasks at once.
 fn save(events: Map<Seq, Event>) {
   for batch in events.entry_list().chunks(batch_size) {
-    database.change(rules.no_caller(), (state, tx) => {
+    database.change(rules.no_caller(), (state, _) => {
       for entry in batch { state.ledger.receive(entry.key, entry.value) }
       state.ledger.apply_ready(batch_size)
-      if state.ledger.held_count() > 0 and CatchUp {}.count_for(tx, job_owner) == 0 {
-        CatchUp {}.add(edit tx, job_owner, "")
-      }
     })
   }
 }

@@ -6,7 +6,8 @@ import ./counts { Counts, players_in }
 import ./event { Event, MatchId, Minute, Play, PlayerId, Seq, max_seq }
 import ./minutes { player_joining, player_leaving }
 import ./soundness {
-  brings_on, counted_play, is_elapsed_time, is_sound, is_waiting, revises_changes, takes_off,
+  brings_on, counted_play, has_held_event, is_elapsed_time, is_sound, is_waiting, revises_changes,
+  takes_off,
 }
 
 pub type Status =
@@ -132,6 +133,13 @@ fn Ledger.count_for(edit self, play: Play, player: PlayerId, step: Int) {
 pub fn Ledger.revision(self, match_id: MatchId) -> Position { @revisions.get(match_id) else 0 }
 
 pub fn Ledger.held_count(self) -> Int { @entries.size() - @applied_through }
+
+// Whether any event has arrived and not yet been applied.
+pub fn Ledger.holds_events(self) -> Bool {
+  claim if is_sound(self) { result == has_held_event(self) }
+
+  @entries.all().reversed().limit(1).keys().first() is some(last) and last > @applied_through
+}
 
 // A match has run until the latest minute of its counted plays.
 pub fn Ledger.elapsed(self, match_id: MatchId) -> Minute {

@@ -121,6 +121,21 @@ test "a gap that the provider can't fill is asked for until it can, even days la
   })
 }
 
+test "the next gap is asked for, though the live feed has gone quiet and the power has failed" {
+  with_server(() => {
+    for seq in [1, 3] { Peers.withhold(seq) }
+    Peers.publish(passes(4))
+    expect becomes_true(2s, () => anonymous().get("/feed").int_at("held") == 2)
+
+    Peers.drop_from_live([2, 4])
+    power_loss()
+    start([])
+    Peers.stop_withholding()
+    expect catches_up(4, 15s)
+    expect Peers.ranges_asked.last() == (3, 3)
+  })
+}
+
 test "a gap that's longer than a page is asked for a page at a time" {
   with_server(() => {
     Peers.drop_from_live(List.filled_by(600, i => i + 1))

@@ -141,6 +141,10 @@ pub proof fn revising_carries_over(first: Ledger, second: Ledger, third: Ledger)
   claim revises_changes(first, third)
 }
 
+pub spec fn has_held_event(ledger: Ledger) -> Bool {
+  any seq: Seq { ledger.entries.row(seq)?.status is some(:held) }
+}
+
 // Whether the next event has yet to arrive.
 pub spec fn is_waiting(ledger: Ledger) -> Bool {
   ledger.applied_through == max_seq or ledger.entries.row(ledger.applied_through + 1) is none

@@ -1,8 +1,10 @@
 // The stored data. Rows are kept in memory, and each change is synced to disk before it's shown.
+import server/jobs { Queue }
 import server/saved_state { Tx }
 import server/store
+import ./catch_up
 import ./ledger { Ledger }
-import ./soundness { is_sound, revises_changes }
+import ./soundness { has_held_event, is_sound, revises_changes }
 
 pub type State { pub ledger: Ledger = Ledger.new() }
 pub State is store.Tables
@@ -12,6 +14,15 @@ pub const database = saved_state.Database<State>.new()
 pub State is saved_state.Stored {
   keeps_jobs = true
 
+  // A gap is only asked for by the catch-up job, so no change is left to remember to add it.
+  fn add_to_change(_before: State, edit after: State, edit tx: Tx) {
+    claim if is_sound(old after.ledger) and has_held_event(old after.ledger) {
+      catch_up.is_queued(old tx) or Queue.add called
+    }
+
+    catch_up.queue_if_needed(after.ledger, edit tx)
+  }
+
   // This runs after every change. If a rule is broken, nothing is saved.
   fn rules(before: State, after: State, edit tx: Tx) {
     events_are_kept = after.ledger.entries.all_changes(before.ledger.entries, (_, was, now) => {
@@ -19,6 +30,9 @@ pub State is saved_state.Stored {
     })
 
     tx.guard_rule("an event is never replaced or removed", events_are_kept)
+
+    is_catching_up = not after.ledger.holds_events() or catch_up.is_queued(tx)
+    tx.guard_rule("a catch-up job is queued while any event is held", is_catching_up)
 
     if not tx.skips_proof {
       // No change leaves a total that differs from a fresh count, or counts anything past a gap.
