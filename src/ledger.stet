@@ -6,8 +6,8 @@ import ./counts { Counts, players_in }
 import ./event { Event, MatchId, Minute, Play, PlayerId, Seq, max_seq }
 import ./minutes { player_joining, player_leaving }
 import ./soundness {
-  brings_on, counted_play, has_held_event, is_elapsed_time, is_sound, is_waiting, revises_changes,
-  takes_off,
+  brings_on, counted_play, has_held_event, has_same_events, is_elapsed_time, is_sound, is_waiting,
+  revises_changes, takes_off,
 }
 
 pub type Status =
@@ -69,6 +69,8 @@ pub fn Ledger.receive(edit self, seq: Seq, event: Event) {
     identical(self, old self)
   }
 
+  claim @entries.differs_only_at(old @entries, seq) and @applied_through == old @applied_through
+
   if not @entries.has(seq) { @entries.insert(seq, Entry { event, status: :held }) }
 }
 
@@ -76,6 +78,7 @@ pub fn Ledger.receive(edit self, seq: Seq, event: Event) {
 pub fn Ledger.apply_ready(edit self, limit: Size) {
   claim if is_sound(old self) { is_sound(self) }
   claim if is_sound(old self) { revises_changes(old self, self) }
+  claim has_same_events(old self, self) and @applied_through >= old @applied_through
 
   // It only stops early at a gap.
   claim @applied_through == old @applied_through + limit or is_waiting(self)
@@ -91,6 +94,7 @@ pub fn Ledger.apply_ready(edit self, limit: Size) {
 fn Ledger.apply_next(edit self) -> Bool {
   claim if is_sound(old self) { is_sound(self) }
   claim if is_sound(old self) { revises_changes(old self, self) }
+  claim has_same_events(old self, self) and @applied_through >= old @applied_through
   claim if result { @applied_through == old @applied_through + 1 } else { is_waiting(self) }
 
   seq = Seq.of(@applied_through + 1) else return false

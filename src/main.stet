@@ -15,6 +15,9 @@ import ./routes
 import ./state { database }
 
 fn add_routes(edit router: http.Router<()>) {
+  // There's no sign-in, so a route that wrote would be open to anyone.
+  claim before http.Router.adds(_, route, _) { not route.writes }
+
   routes.add_routes(edit router)
   ingest.add_tasks(edit router)
   router.health("/healthz", () => true)

@@ -104,6 +104,19 @@ spec fn credited(action: Action, statistic: Statistic) -> PlayerId? {
   }
 }
 
+// No event has been replaced or removed, and none that was applied has gone back to being held.
+pub spec fn keeps_history(before: Ledger, after: Ledger) -> Bool {
+  after.applied_through >= before.applied_through and every seq: Seq {
+    if before.entries.row(seq) is some(entry) { after.entries.row(seq)?.event == entry.event }
+  }
+}
+
+pub spec fn has_same_events(before: Ledger, after: Ledger) -> Bool {
+  every seq: Seq {
+    after.entries.row(seq)?.event == before.entries.row(seq)?.event
+  }
+}
+
 // A match's revision is an applied event, and none of its counted plays came later.
 spec fn has_sound_revisions(ledger: Ledger) -> Bool {
   every match_id: MatchId {

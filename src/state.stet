@@ -4,7 +4,7 @@ import server/saved_state { Tx }
 import server/store
 import ./catch_up
 import ./ledger { Ledger }
-import ./soundness { has_held_event, is_sound, revises_changes }
+import ./soundness { has_held_event, is_sound, keeps_history, revises_changes }
 
 pub type State { pub ledger: Ledger = Ledger.new() }
 pub State is store.Tables
@@ -35,6 +35,9 @@ pub State is saved_state.Stored {
     tx.guard_rule("a catch-up job is queued while any event is held", is_catching_up)
 
     if not tx.skips_proof {
+      // The other rules would all hold of a change that forgot events, and their totals with them.
+      proved require keeps_history(before.ledger, after.ledger)
+
       // No change leaves a total that differs from a fresh count, or counts anything past a gap.
       proved require if is_sound(before.ledger) { is_sound(after.ledger) }
 
