@@ -4,6 +4,7 @@ import json { Json, RawJson }
 import settings
 import tasks
 import web
+import ./counts { players_in }
 import ./event { Action, Event, MatchId, Minute, Play, Seq }
 
 // The most events that are asked for in one call.
@@ -42,7 +43,9 @@ const kinds_with_players: List<Text> = ["pass", "shot", "goal", "foul", "substit
 
 // Returns a page's events by their numbers. If it has a number twice, the first is kept.
 fn parse_page(body: [u8]) -> Map<Seq, Event> fails error.Error {
-  page = json.decode<Page>(body) catch e { fail error.other("the provider's page is bad: {e}") }
+  // If one bad byte spoiled its page, the feed would never get past it.
+  text = body.utf8_lossy()
+  page = json.decode<Page>(text) catch e { fail error.other("the provider's page is bad: {e}") }
   var events = Map<Seq, Event>()
   for raw in page.events {
     // A provider that ignores the limit can send a page that's long enough to hold up requests.
@@ -79,5 +82,13 @@ fn parse_event(seq: Seq, raw: RawJson) -> Event {
 
   Setting { match_id, minute } = raw.decode<Setting>()
   action = if kinds_with_players.has(kind) { raw.decode<Action>() } else { Action.other }
+  (first, second) = players_in(action)
+  if is_garbled(match_id) or is_garbled(first else "") or is_garbled(second else "") {
+    fail error.other("it has an id that isn't valid Unicode")
+  }
+
   :play(Play { match_id, minute, action })
 }
+
+// Whatever isn't Unicode is read as this one character, so two such ids could be taken for one.
+fn is_garbled(id: Str) -> Bool { id.contains("\u{fffd}") }

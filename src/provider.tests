@@ -40,6 +40,8 @@ test "an event that makes no sense keeps its number" {
     `"type":"pass","match":"m","minute":9,"player":""`,
     `"type":"pass","minute":9,"player":"ann"`,
     `"match":"m","minute":9`,
+    `"type":"substitution","match":"m","minute":9,"on":"ann"`,
+    `"type":"foul","match":"m","minute":9,"player":"ann","sent_off":"yes"`,
     `"type":"retraction"`,
     `"type":"retraction","retracts":0`,
     `"type":"retraction","retracts":5`,
@@ -53,6 +55,38 @@ test "an event with no usable number doesn't spoil its page" {
   bad = each(`{}`, `null`, `{"seq":0}`, `{"seq":"1"}`, `{"seq":9007199254740992}`)
   page = parse_page(`{"events":[` + bad + `,{"seq":2,"type":"retraction","retracts":1}]}`)
   expect page.keys() == [2]
+}
+
+// Parses a page of two events. In the first, which has these fields, each % is a Latin-1 ü.
+fn parsed_with_bad_byte(fields: Str) -> Map<Seq, Event> {
+  page =
+    `{"events":[{"seq":1,"minute":9,` + fields + `},{"seq":2,"type":"retraction","retracts":1}]}`
+  parse_page(page.bytes.map(byte => if byte == '%' { u8(0xfc) } else { byte }))
+}
+
+test "a byte that isn't UTF-8 does no harm in a field that isn't read" {
+  events = parsed_with_bad_byte(`"type":"pass","match":"m","player":"ann","note":"M%ller"`)
+  expect events.values() == [
+    :play(Play { match_id: "m", minute: 9, action: :pass(Solo { player: "ann" }) }),
+    :retraction(1),
+  ]
+}
+
+test "an id that isn't Unicode spoils its event, and not its page" {
+  events = parsed_with_bad_byte(
+    each(
+      `"type":"pass","match":"m","player":"M%ller"`,
+      `"type":"pass","match":"m","player":"M\ud800ller"`,
+      `"type":"goal","match":"m","scorer":"ann","assist":"M%ller"`,
+      `"type":"corner","match":"M%nchen"`,
+    )
+  )
+
+  expect events.values() == [:unreadable, :retraction(1)]
+}
+
+test "an id may have any letters" {
+  expect reads_as(`"type":"pass","player":"Müller"`, :pass(Solo { player: "Müller" }))
 }
 
 test "the first event with a number is the one that's kept" {
