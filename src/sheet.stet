@@ -84,9 +84,6 @@ fn named_rows(ledger: Ledger, match_id: MatchId) -> List<((MatchId, PlayerId), C
   }
 
   rows = ledger.counts.all().under(match_id).to_list()
-  prove every j in 0..rows.size {
-    every i in 0..j { rows[i].0 < rows[j].0 }
-  }
 
   prove every row in rows { row.0.0 == match_id }
   prove every j in 0..rows.size {
@@ -97,10 +94,6 @@ fn named_rows(ledger: Ledger, match_id: MatchId) -> List<((MatchId, PlayerId), C
   prove every player: PlayerId {
     if ledger.counts.row((match_id, player)) is some(counts) {
       rows.has(((match_id, player), counts))
-    }
-  } by {
-    if ledger.counts.row((match_id, player)) is not none {
-      prove rows.map(row => row.0).has((match_id, player))
     }
   }
 

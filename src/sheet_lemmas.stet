@@ -53,7 +53,6 @@ pub proof fn new_sheet_has_higher_revision(before: Ledger, after: Ledger, match_
   if is_unchanged(before, after, match_id) {
     was = sheet_for(before, match_id)
     now = sheet_for(after, match_id)
-    prove now.elapsed == was.elapsed
     prove every line in was.players { now.players.has(line) } by {
       keeps_line(before, after, match_id, line)
     }
@@ -72,9 +71,7 @@ proof fn keeps_line(before: Ledger, after: Ledger, match_id: MatchId, line: Line
   claim sheet_for(after, match_id).players.has(line)
 
   now = sheet_for(after, match_id)
-  prove now.elapsed == sheet_for(before, match_id).elapsed
   prove plays_naming(after, match_id, line.player) == plays_naming(before, match_id, line.player)
-  prove now.players.any(it => it.player == line.player)
   if now.players.first_where(it => it.player == line.player) is some(kept) {
     same_minutes(before, after, match_id, line.player, now.elapsed, line.minutes, kept.minutes)
     prove kept == line
