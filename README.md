@@ -60,20 +60,36 @@ ids of matches and players are texts of 1 to 200 bytes.
 | Any other, such as `full_time` | None. It only moves the match's clock |
 
 ## What's proved, and what's tested
-Proved, for the events as they were saved:
+The proofs run from the events as they were saved to a sheet before it's written as JSON. They
+start from an empty store and cover every change to it, and take Stet's store at its word.
+
+Proved:
 - The goals, assists, shots and passes on a sheet equal a fresh count of the match's applied,
-  unretracted events, and it lists just the players whom those events name.
-- A sequence number that has already arrived changes nothing when it arrives again.
+  unretracted events. It lists just the players whom those events name, once each, in order of id.
+- A player's minutes are exactly those from kick-off, or from when they first came on, until they
+  were first substituted or sent off, or else until the latest minute of the match's counted events.
+  One who went off before ever coming on is taken to have started. So minutes never exceed the
+  elapsed time, or pass a substitution off or a sending off.
+- A sequence number that has already arrived changes nothing when it arrives again. No change
+  replaces or removes an event, or moves the feed's position back.
 - No event past a gap is counted. A gap is found whenever a held event waits for a missing one, and
   every number in it is missing.
-- Minutes never exceed the latest minute of the match's counted events, or the minute of a counted
-  substitution that took the player off.
+- Any change that leaves an event held adds a catch-up job, unless one is queued. That the job is
+  then in the queue is checked at every save, and what it does is only tested.
+- A match's revision rises whenever its sheet changes. Telling dashboards of that is only tested.
+- No route writes.
 
-Checked at every save: an event is never replaced or removed.
+Checked at every save, which is refused otherwise:
+- A catch-up job is queued while any event is held.
+- An event is never replaced or removed.
 
 Only tested:
-- The exact minutes within those limits, against a model that plays the match through.
-- Reading the provider's JSON, and writing a sheet as JSON.
+- Reading the provider's JSON, saving each event that was read, and serving a sheet as JSON.
+  Generated feeds go through the whole server, and are compared with a model that plays the match
+  through.
 - That gaps are asked for until they're filled, through outages, crashes and disk faults.
-- That open dashboards are told of each change.
-- A season of 120,000 events through the built server, with a kill and 100 dashboards.
+- That an open dashboard is told of each new revision, and so ends up showing a fresh count.
+- The list of matches, and the feed's count of held events and list of unreadable ones.
+- A season of 120,000 events through the built server, with a kill and 100 dashboards. It has
+  substitutions, sendings off and their corrections, and each match's statistics are compared with a
+  fresh count.
