@@ -33,6 +33,10 @@ test "each kind of event is read" {
   expect parsed(`"type":"retraction","retracts":4`) == Event.retraction(4)
 }
 
+test "a foul whose sent_off is null is an ordinary foul" {
+  expect reads_as(`"type":"foul","player":"ann","sent_off":null`, :foul(Foul { player: "ann" }))
+}
+
 test "an event that makes no sense keeps its number" {
   fields = each(
     `"type":"goal","match":"m","minute":9`,
@@ -93,6 +97,8 @@ test "the first event with a number is the one that's kept" {
   page = parse_page(`{"events":[{"seq":2,"type":"retraction","retracts":1},{"seq":2}]}`)
   expect page.get(2) == Event.retraction(1)
 }
+
+test "a page whose list is null has no events" { expect parse_page(`{"events":null}`).is_empty() }
 
 test "a page that's cut off or has no list is refused" {
   expect parse_page(each(`{"events":[{"seq":1}`, `{}`, "")) fails error.Error { .. }
