@@ -37,6 +37,35 @@ test "a foul whose sent_off is null is an ordinary foul" {
   expect reads_as(`"type":"foul","player":"ann","sent_off":null`, :foul(Foul { player: "ann" }))
 }
 
+const every_field: List<(Text, Text)> = [
+  ("match", `"m"`),
+  ("minute", "9"),
+  ("player", `"a"`),
+  ("scorer", `"b"`),
+  ("assist", `"c"`),
+  ("sent_off", "true"),
+  ("off", `"d"`),
+  ("on", `"e"`),
+  ("retracts", "4"),
+  ("xg", "0.4"),
+]
+
+fn any_kind() -> Str {
+  each("pass", "shot", "goal", "foul", "substitution", "lineup", "retraction", "corner")
+}
+
+// An event of this kind that has every field but one.
+fn fields_without(kind: Str, left_out: Str) -> Text {
+  kept = every_field.filter(((name, _)) => name != left_out)
+  "\"type\":\"{kind}\"," + kept.map(((name, value)) => "\"{name}\":{value}").join(",")
+}
+
+test "in any event, a field that's null reads as if it were left out" {
+  name = each(every_field.map(it => it.0))
+  others = fields_without(any_kind(), name)
+  expect parsed("{others},\"{name}\":null") == parsed(others)
+}
+
 test "an event that makes no sense keeps its number" {
   fields = each(
     `"type":"goal","match":"m","minute":9`,
