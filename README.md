@@ -47,7 +47,8 @@ Both calls return `{"events": […]}`, in up to 16 MiB.
 - `GET /events?from=A&to=B` has those numbered A to B, including both. It's called to fill a gap.
 
 Every event has a `seq` and a `type`. All but a retraction have a `match` and a whole `minute`. The
-ids of matches and players are texts of 1 to 200 bytes.
+ids of matches and players are texts of 1 to 200 bytes. An optional field may be null, and so may an
+empty list of events.
 
 | `type` | Other fields |
 |-|-|

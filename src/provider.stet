@@ -5,7 +5,7 @@ import settings
 import tasks
 import web
 import ./counts { players_in }
-import ./event { Action, Event, MatchId, Minute, Play, Seq }
+import ./event { Action, Event, Foul, MatchId, Minute, Play, PlayerId, Seq }
 
 // The most events that are asked for in one call.
 const page_size = 500
@@ -29,8 +29,9 @@ pub fn Provider.range(self, from: Seq, to: Seq) -> Map<Seq, Event> {
   parse_page(@api.get("/events?from={from}&to={min(to, from + page_size - 1)}").body)
 }
 
-// Each event is decoded apart from the others, so that a bad one doesn't spoil its page.
-data Page is Json { events: List<RawJson> }
+// Each event is decoded apart from the others, so that a bad one doesn't spoil its page. The list
+// has to be there, but Go writes an empty one as null.
+data Page is Json { events: List<RawJson>?? }
 
 data Numbered is Json { seq: Seq }
 data Typed { kind: Text }
@@ -38,16 +39,16 @@ Typed is Json { kind as "type" }
 data Retraction is Json { retracts: Seq }
 data Setting { match_id: MatchId, minute: Minute }
 Setting is Json { match_id as "match" }
-
-const kinds_with_players: List<Text> = ["pass", "shot", "goal", "foul", "substitution", "lineup"]
+data FoulFields is Json { player: PlayerId, sent_off: Bool? }
 
 // Returns a page's events by their numbers. If it has a number twice, the first is kept.
 fn parse_page(body: [u8]) -> Map<Seq, Event> fails error.Error {
   // If one bad byte spoiled its page, the feed would never get past it.
   text = body.utf8_lossy()
   page = json.decode<Page>(text) catch e { fail error.other("the provider's page is bad: {e}") }
+  listed = page.events else fail error.other("the provider's page has no list of events")
   var events = Map<Seq, Event>()
-  for raw in page.events {
+  for raw in listed else [] {
     // A provider that ignores the limit can send a page that's long enough to hold up requests.
     if not tasks.yield_now() {
       fail error.other("stopped while reading the provider's page")
@@ -81,13 +82,24 @@ fn parse_event(seq: Seq, raw: RawJson) -> Event {
   }
 
   Setting { match_id, minute } = raw.decode<Setting>()
-  action = if kinds_with_players.has(kind) { raw.decode<Action>() } else { Action.other }
+  action = parse_action(kind, raw)
   (first, second) = players_in(action)
   if is_garbled(match_id) or is_garbled(first else "") or is_garbled(second else "") {
     fail error.other("it has an id that isn't valid Unicode")
   }
 
   :play(Play { match_id, minute, action })
+}
+
+fn parse_action(kind: Str, raw: RawJson) -> Action {
+  match kind {
+    "pass" | "shot" | "goal" | "substitution" | "lineup" => raw.decode<Action>()
+    "foul" => {
+      FoulFields { player, sent_off } = raw.decode<FoulFields>()
+      :foul(Foul { player, sent_off: sent_off else false })
+    }
+    else => :other
+  }
 }
 
 // Whatever isn't Unicode is read as this one character, so two such ids could be taken for one.
