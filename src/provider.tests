@@ -122,6 +122,17 @@ test "an id may have any letters" {
   expect reads_as(`"type":"pass","player":"Müller"`, :pass(Solo { player: "Müller" }))
 }
 
+test "NaN and Infinity read as null, and don't spoil their page" {
+  name = each(every_field.map(it => it.0))
+  others = fields_without("goal", name)
+  expect parsed("{others},\"{name}\":{each("NaN", "Infinity", "-Infinity")}") == parsed(others)
+}
+
+test "an id is kept as it's written, whatever it looks like" {
+  player = each("NaN", "a//b", "/*a*/", "a,]", `a"NaN`)
+  expect reads_as(`"type":"pass","player":` + json.quote(player), :pass(Solo { player }))
+}
+
 test "the first event with a number is the one that's kept" {
   page = parse_page(`{"events":[{"seq":2,"type":"retraction","retracts":1},{"seq":2}]}`)
   expect page.get(2) == Event.retraction(1)
