@@ -26,7 +26,8 @@
   later event, counts for nothing and holds nothing up. It's logged, and listed by `GET /feed` until
   the provider retracts it. One with no usable number is logged and skipped.
 - An event makes no sense if one of its ids isn't valid Unicode, or has U+FFFD, the character that
-  stands for such text. A bad byte in a field that isn't read does no harm.
+  stands for such text. Bytes that aren't UTF-8 do no harm in a field that isn't read.
+- NaN and Infinity are read as null, and comments and trailing commas are skipped.
 - A gap is only noticed once a later event arrives. After a failure, the provider is asked again
   within 10 seconds, unless it asks for a longer wait.
 - The provider's minutes are taken as given, so stoppage time counts only as far as they show it.

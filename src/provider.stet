@@ -43,8 +43,8 @@ data FoulFields is Json { player: PlayerId, sent_off: Bool? }
 
 // Returns a page's events by their numbers. If it has a number twice, the first is kept.
 fn parse_page(body: [u8]) -> Map<Seq, Event> fails error.Error {
-  // If one bad byte spoiled its page, the feed would never get past it.
-  text = body.utf8_lossy()
+  // If one bad byte or NaN spoiled its page, the feed would never get past it.
+  text = json.make_strict(body.utf8_lossy(), :null)
   page = json.decode<Page>(text) catch e { fail error.other("the provider's page is bad: {e}") }
   listed = page.events else fail error.other("the provider's page has no list of events")
   var events = Map<Seq, Event>()
