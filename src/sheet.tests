@@ -99,3 +99,25 @@ test "only a player's first spell counts" {
 test "a player who comes on and goes off in the same minute has played none" {
   expect minutes_after([at(30, substitution("al", "al")), at(90, :other)]) == ["al 0"]
 }
+
+test "a starter who goes off and comes straight back on keeps their minutes" {
+  earlier = each(at(0, :lineup(Solo { player: "al" })), at(59, goal("cy", "al")))
+  events = [earlier, at(60, substitution("al", "bo")), at(60, substitution("bo", "al"))]
+  expect minutes_after(events + [at(90, :other)])[..2] == ["al 60", "bo 0"]
+}
+
+test "a substitute who goes straight off has played none, though a correction comes last" {
+  events = [
+    at(89, substitution("al", "bo")),
+    at(89, pass("bo")),
+    at(89, :foul(Foul { player: "bo", sent_off: true })),
+    :retraction(1),
+    at(89, substitution("cy", "bo")),
+  ]
+
+  expect minutes_after(events) == ["bo 0", "cy 89"]
+}
+
+test "a substitute who has just come on has played none, though a pass is timed too early" {
+  expect minutes_after([at(60, substitution("al", "bo")), at(59, pass("bo"))]) == ["al 60", "bo 0"]
+}
