@@ -8,7 +8,7 @@ import ./ledger { Ledger }
 import ./minutes { came_on_at, spell_end }
 import ./soundness {
   counted_play, ends_spell, is_elapsed_time, is_fresh_count, is_sound, is_time_played, is_unchanged,
-  off_at, on_at, plays_naming, revises_changes, revision_of, sends_off, starts_spell,
+  named_at, off_at, on_at, plays_naming, revises_changes, revision_of, sends_off, starts_spell,
   substitutes_off,
 }
 

@@ -34,6 +34,18 @@ pub proof fn minutes_are_fair(ledger: Ledger, match_id: MatchId, line: Line) {
       if stays_until(ledger, match_id, player, until) { line.minutes >= until }
     }
   }
+
+  // Nobody who took part before the minute that they first went off is shown as having played none.
+  claim every seq: Seq {
+    every exit: Seq {
+      if named_at(ledger, match_id, player, seq) is some(seen)
+          and off_at(ledger, match_id, player, exit) is some(left)
+          and seen < left
+          and stays_until(ledger, match_id, player, left) {
+        line.minutes > 0
+      }
+    }
+  }
 }
 
 // Whether nothing takes the player off before this minute.

@@ -205,6 +205,12 @@ pub spec fn on_at(ledger: Ledger, match_id: MatchId, player: PlayerId, seq: Seq)
   if brings_on(play, player) { play.minute } else { none }
 }
 
+// The minute at which this event names the player, if it's counted and does so.
+pub spec fn named_at(ledger: Ledger, match_id: MatchId, player: PlayerId, seq: Seq) -> Minute? {
+  play = counted_play(ledger, match_id, seq) else return none
+  if names(play.action, player) { play.minute } else { none }
+}
+
 // A player's spell ends when they first go off, or else runs to the match's latest minute.
 pub spec fn ends_spell(
   ledger: Ledger,
