@@ -33,7 +33,8 @@
 - The provider's minutes are taken as given, so stoppage time counts only as far as they show it.
 - Being sent off ends a player's minutes, as a substitution does.
 - Only a player's first spell counts, so one who goes off and comes back on gains no more minutes.
-  One who first comes on in the minute that they first go off has played none, in either order.
+  One who first comes on in the minute that they first go off started the match if an event at an
+  earlier minute names them, and otherwise has played none.
 - An event still counts if it's timed after its player went off.
 - A player leaves the sheet once every event that names them is retracted. A match stays listed.
 - A match with no applied event is 404, but its stream can be opened ahead of kick-off.

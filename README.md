@@ -69,8 +69,9 @@ Proved:
   unretracted events. It lists just the players whom those events name, once each, in order of id.
 - A player's minutes are exactly those from kick-off, or from when they first came on, until they
   were first substituted or sent off, or else until the latest minute of the match's counted events.
-  One who went off before ever coming on is taken to have started. So minutes never exceed the
-  elapsed time, or pass a substitution off or a sending off.
+  One who went off before ever coming on is taken to have started, and so is one who did both in one
+  minute, if an event at an earlier minute names them. So minutes never exceed the elapsed time, or
+  pass a substitution off or a sending off.
 - A sequence number that has already arrived changes nothing when it arrives again. No change
   replaces or removes an event, or moves the feed's position back.
 - No event past a gap is counted. A gap is found whenever a held event waits for a missing one, and

@@ -72,16 +72,18 @@ fn count(facts: Map<Int, Fact>, test: fn(Fact) -> Bool) -> Int { Int(maps.count(
 
 // Plays the match through a minute at a time.
 fn minutes(facts: Map<Int, Fact>, player: Player, elapsed: Int) -> Int {
-  var played = 0, has_come_on = false
+  var played = 0, has_come_on = false, has_taken_part = false
   for minute in 0..=elapsed {
     now = facts.values().filter(it => it.minute == minute)
+    goes_off = now.any(it => it.deed is :substitution | :red_card and it.first == player)
+    if goes_off and has_taken_part { break }
     if not has_come_on and now.any(it => it.deed is :substitution and it.second == player) {
       has_come_on = true
       played = 0  // So they didn't start after all.
     }
 
-    goes_off = now.any(it => it.deed is :substitution | :red_card and it.first == player)
     if goes_off or minute == elapsed { break }
+    if now.any(it => it.names(player)) { has_taken_part = true }
     played += 1
   }
 

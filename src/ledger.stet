@@ -2,12 +2,12 @@
 // Only this module's functions can change them.
 import json { Json }
 import server/store
-import ./counts { Counts, players_in }
+import ./counts { Counts, involves, players_in }
 import ./event { Event, MatchId, Minute, Play, PlayerId, Seq, max_seq }
 import ./minutes { player_joining, player_leaving }
 import ./soundness {
-  brings_on, counted_play, has_held_event, has_same_events, is_elapsed_time, is_sound, is_waiting,
-  revises_changes, takes_off,
+  brings_on, counted_play, has_held_event, has_same_events, is_elapsed_time, is_named_before,
+  is_sound, is_waiting, revises_changes, takes_off,
 }
 
 pub type Status =
@@ -167,6 +167,31 @@ pub fn Ledger.moves(self, match_id: MatchId, player: PlayerId) -> List<Play> {
   }
 
   @entries.all_with_key(it => it.moves, (match_id, player)).values().map(it => it.indexed_play())
+}
+
+// Whether a counted play names the player before this minute. It reads all of the match's plays.
+pub fn Ledger.names_before(self, match_id: MatchId, player: PlayerId, minute: Minute) -> Bool {
+  claim result == is_named_before(self, match_id, player, minute)
+
+  @plays(match_id).any(play => play.minute < minute and involves(play.action, player))
+}
+
+// Returns the match's counted plays.
+fn Ledger.plays(self, match_id: MatchId) -> List<Play> {
+  claim every seq: Seq {
+    if counted_play(self, match_id, seq) is some(play) { result.has(play) }
+  }
+
+  claim every play in result {
+    any seq: Seq { counted_play(self, match_id, seq) == play }
+  }
+
+  rows = @entries.all_by(it => it.clock).under(match_id).to_list()
+  prove every (seq, entry) in rows {
+    entry.event is :play(play) and counted_play(self, match_id, seq) == play
+  }
+
+  rows.map(((_, entry)) => entry.indexed_play())
 }
 
 // Returns the numbers of the latest events that couldn't be read and haven't been retracted.

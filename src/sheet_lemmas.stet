@@ -21,7 +21,7 @@ pub proof fn minutes_are_fair(ledger: Ledger, match_id: MatchId, line: Line) {
         and (every other: Seq {
           other == seq or on_at(ledger, match_id, player, other) is none
         }) {
-      (if stays_until(ledger, match_id, player, minute) { line.minutes <= elapsed - minute })
+      (if is_entrance(ledger, match_id, player, minute) { line.minutes <= elapsed - minute })
         and every until in minute..=elapsed {
           if stays_until(ledger, match_id, player, until) { line.minutes >= until - minute }
         }
@@ -53,6 +53,13 @@ spec fn stays_until(ledger: Ledger, match_id: MatchId, player: PlayerId, minute:
   every seq: Seq {
     minute <= (off_at(ledger, match_id, player, seq) else minute)
   }
+}
+
+// Whether coming on at this minute can't be a starter's return.
+spec fn is_entrance(ledger: Ledger, match_id: MatchId, player: PlayerId, minute: Int) -> Bool {
+  stays_until(ledger, match_id, player, minute + 1)
+    or (stays_until(ledger, match_id, player, minute)
+      and not is_named_before(ledger, match_id, player, minute))
 }
 
 // A dashboard is told when `revision` changes, so it's never left with an old sheet. State.rules

@@ -76,7 +76,7 @@ pub spec fn plays_naming(ledger: Ledger, match_id: MatchId, player: PlayerId) ->
   })
 }
 
-spec fn names(action: Action, player: PlayerId) -> Bool {
+pub spec fn names(action: Action, player: PlayerId) -> Bool {
   match action {
     :pass(solo) | :shot(solo) | :lineup(solo) => solo.player == player
     :goal(goal) => goal.scorer == player or goal.assist == player
@@ -211,6 +211,10 @@ pub spec fn named_at(ledger: Ledger, match_id: MatchId, player: PlayerId, seq: S
   if names(play.action, player) { play.minute } else { none }
 }
 
+pub spec fn is_named_before(ledger: Ledger, match_id: MatchId, player: PlayerId, end: Int) -> Bool {
+  any seq: Seq { (named_at(ledger, match_id, player, seq) else end) < end }
+}
+
 // A player's spell ends when they first go off, or else runs to the match's latest minute.
 pub spec fn ends_spell(
   ledger: Ledger,
@@ -224,7 +228,8 @@ pub spec fn ends_spell(
     and (end == elapsed or any seq: Seq { off_at(ledger, match_id, player, seq) == end })
 }
 
-// It starts when they first come on, or at kick-off if they haven't come on by its end.
+// It starts when they first come on, or at kick-off if they haven't come on by its end. Coming on
+// in the minute that they go off is a return, if they'd already taken part.
 pub spec fn starts_spell(
   ledger: Ledger,
   match_id: MatchId,
@@ -232,11 +237,14 @@ pub spec fn starts_spell(
   end: Int,
   start: Int,
 ) -> Bool {
-  came_on = start <= end
+  was_playing = is_named_before(ledger, match_id, player, end)
+    and any seq: Seq { off_at(ledger, match_id, player, seq) == end }
+  latest_start = if was_playing { end - 1 } else { end }
+  came_on = start <= latest_start
     and (any seq: Seq { on_at(ledger, match_id, player, seq) == start })
     and (every seq: Seq { start <= (on_at(ledger, match_id, player, seq) else start) })
   started = start == 0 and every seq: Seq {
-    if on_at(ledger, match_id, player, seq) is some(minute) { minute > end }
+    if on_at(ledger, match_id, player, seq) is some(minute) { minute > latest_start }
   }
 
   came_on or started

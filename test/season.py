@@ -110,14 +110,17 @@ def wait_until_applied(seq):
     print(f"reached {seq} in {time.monotonic() - began:.1f} s")
 
 
-def minutes_played(moves, player, elapsed):
+def minutes_played(moves, player, first_named, elapsed):
     """Plays the match through a minute at a time, until the player first goes off."""
     played, has_come_on = 0, False
     for minute in range(elapsed + 1):
         now = [move for move in moves if move["minute"] == minute]
+        goes_off = any(player_leaving(move) == player for move in now)
+        if goes_off and first_named < minute:
+            return played
         if not has_come_on and any(move.get("on") == player for move in now):
             played, has_come_on = 0, True
-        if minute == elapsed or any(player_leaving(move) == player for move in now):
+        if minute == elapsed or goes_off:
             return played
         played += 1
 
@@ -127,6 +130,10 @@ def fresh_count(plays, elapsed):
         (play["type"], role, play[role]) for play in plays for role in ROLES if role in play
     )
     moves = [play for play in plays if player_leaving(play)]
+    latest_first = sorted(plays, key=lambda play: -play["minute"])
+    first_named = {
+        play[role]: play["minute"] for play in latest_first for role in ROLES if role in play
+    }
     return [
         {
             "player": player,
@@ -134,7 +141,7 @@ def fresh_count(plays, elapsed):
             "assists": roles["goal", "assist", player],
             "shots": roles["shot", "player", player],
             "passes": roles["pass", "player", player],
-            "minutes": minutes_played(moves, player, elapsed),
+            "minutes": minutes_played(moves, player, first_named[player], elapsed),
         }
         for player in sorted({player for _, _, player in roles})
     ]
