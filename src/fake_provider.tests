@@ -8,6 +8,10 @@ pub shared type FakeProvider {
   withheld: Set<Int> = Set(),  // These are left out even when they're asked for.
   repeats: List<Text> = [],    // The live feed sends these on every page.
   pub readonly ranges_asked: List<(Int, Int)> = [],
+
+  // A route that's paused refuses each call with this status, and says when to come back.
+  pauses: Map<Text, (Int, Moment)> = Map(),
+  pub readonly calls_refused: Int = 0,
 }
 
 pub fn FakeProvider.new() -> FakeProvider { FakeProvider {} }
@@ -33,8 +37,18 @@ pub fn FakeProvider.keep_sending(edit self, seq: Int, event: Str) {
 
 pub fn FakeProvider.stop_repeating(edit self) { @repeats.clear() }
 
+pub fn FakeProvider.pause(edit self, route: Str, status: Int, until: Moment) {
+  @pauses[route] = (status, until)
+}
+
 pub FakeProvider is Peers {
   fn respond(edit self, request: PeerRequest) -> FakeResponse {
+    if @pauses.get(request.route[1]) is some((status, until)) and request.at < until {
+      @calls_refused += 1
+      seconds = (until - request.at).ms().ceil_div(1000)
+      return FakeResponse { status, headers: [("retry-after", "{seconds}")] }
+    }
+
     var events = List<Text>()
     match request.route {
       ["GET", "live"] => {

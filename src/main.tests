@@ -121,6 +121,18 @@ test "a gap that the provider can't fill is asked for until it can, even days la
   })
 }
 
+fn from_now(time: Duration) -> Moment { Moment.from_ms(checkpoint().at) + time }
+
+test "a gap isn't asked for again while the provider has said to wait" {
+  with_server(() => {
+    Peers.pause("events", 429, until: from_now(1m))
+    Peers.drop_from_live([1])
+    Peers.publish(passes(2))
+    expect catches_up(2, 75s)
+    expect Peers.calls_refused == 1
+  })
+}
+
 test "the next gap is asked for, though the live feed has gone quiet and the power has failed" {
   with_server(() => {
     for seq in [1, 3] { Peers.withhold(seq) }
