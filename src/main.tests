@@ -133,6 +133,18 @@ test "a gap isn't asked for again while the provider has said to wait" {
   })
 }
 
+test "each call waits as long as the provider says, and is then made again" {
+  with_server(() => {
+    pause = each(3s, 45s, 5m)
+    Peers.pause(each("live", "events"), each(429, 503), until: from_now(pause))
+    Peers.drop_from_live([1])
+    Peers.publish(passes(2))
+    wait(pause)
+    expect catches_up(2, 11s)
+    expect Peers.calls_refused == 1
+  })
+}
+
 test "the next gap is asked for, though the live feed has gone quiet and the power has failed" {
   with_server(() => {
     for seq in [1, 3] { Peers.withhold(seq) }
