@@ -28,8 +28,9 @@
 - An event makes no sense if one of its ids isn't valid Unicode, or has U+FFFD, the character that
   stands for such text. Bytes that aren't UTF-8 do no harm in a field that isn't read.
 - NaN and Infinity are read as null, and comments and trailing commas are skipped.
-- A gap is only noticed once a later event arrives. After a failure, the provider is asked again
-  within 10 seconds, unless it asks for a longer wait.
+- A gap is only noticed once a later event arrives.
+- A call to the provider that fails is made again within 10 seconds. Any wait that it asks for by
+  Retry-After comes first, up to a day, though a restart cuts that short.
 - The provider's minutes are taken as given, so stoppage time counts only as far as they show it.
 - Being sent off ends a player's minutes, as a substitution does.
 - Only a player's first spell counts, so one who goes off and comes back on gains no more minutes.

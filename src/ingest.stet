@@ -19,7 +19,12 @@ const longest_retry_delay = 10s
 const batch_size = 500
 
 pub fn add_tasks(edit router: http.Router<()>) {
-  options = jobs.Options { waits: [1s, 2s, 5s, longest_retry_delay], give_up: :not_ever }
+  options = jobs.Options {
+    waits: [1s, 2s, 5s, longest_retry_delay],
+    give_up: :not_ever,
+    try_timeout: forever,  // A try includes any wait that the provider asks for.
+  }
+
   router.background(() => follow_live_feed())
   router.background(
     () => CatchUp {}.run(database, :exact, _ => fill_gap(), keep_catching_up, options)
@@ -37,7 +42,7 @@ fn follow_live_feed() {
       if tasks.is_canceled() { return }
       Log.line("couldn't follow the live feed: {e}")
       failures += 1
-      max(e.wait(), backoff.delay_after(failures, poll_interval, longest_retry_delay))
+      backoff.delay_after(failures, poll_interval, longest_retry_delay)
     }
 
     if tasks.sleep(pause) is not :woke { return }

@@ -145,6 +145,21 @@ test "each call waits as long as the provider says, and is then made again" {
   })
 }
 
+test "a wait that the provider asked for is cut short by a shutdown" {
+  with_server(() => {
+    Peers.pause(each("live", "events"), 429, until: from_now(1h))
+    Peers.drop_from_live([1])
+    Peers.publish(passes(2))
+    expect becomes_true(2s, () => Peers.calls_refused == 1)
+    since = checkpoint()
+    scenarios.send_sigterm()
+    expect becomes_true(2s, () => since.exit_codes() == [0])
+
+    // A job's try gets a few seconds to finish, as a request does.
+    expect checkpoint().at - since.at < 8_000
+  })
+}
+
 test "the next gap is asked for, though the live feed has gone quiet and the power has failed" {
   with_server(() => {
     for seq in [1, 3] { Peers.withhold(seq) }

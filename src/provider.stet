@@ -21,12 +21,26 @@ pub fn Provider.from_settings() -> Provider {
 
 // Reads the live feed, which may leave events out, repeat them or send them out of order.
 pub fn Provider.live(self, after: Int) -> Map<Seq, Event> {
-  parse_page(@api.get("/live?after={after}&limit={page_size}").body)
+  @fetch("/live?after={after}&limit={page_size}")
 }
 
 // Asks for the events numbered `from` to `to`, or as many of the first ones as fit in a page.
 pub fn Provider.range(self, from: Seq, to: Seq) -> Map<Seq, Event> {
-  parse_page(@api.get("/events?from={from}&to={min(to, from + page_size - 1)}").body)
+  @fetch("/events?from={from}&to={min(to, from + page_size - 1)}")
+}
+
+// If the provider says to wait, this does so before it fails, so that no caller is back too soon.
+fn Provider.fetch(self, path: Url) -> Map<Seq, Event> {
+  reply = @api.get(path) catch e {
+    if e.wait() > 0s {
+      Log.line("the provider said to wait {e.wait()}")
+      _ = tasks.sleep(e.wait())
+    }
+
+    fail e
+  }
+
+  parse_page(reply.body)
 }
 
 // Each event is decoded apart from the others, so that a bad one doesn't spoil its page. The list
