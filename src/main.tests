@@ -243,6 +243,15 @@ test "a correction waits for a retraction that went missing, so the goal is neve
   })
 }
 
+test "a retraction that the live feed drops is found, though no event follows it" {
+  with_server(() => {
+    Peers.drop_from_live([3])
+    Peers.publish([pass(8, "bo"), goal(9, "bo", "al"), retraction(2)])
+    expect catches_up(3, 35s)
+    expect stat(0, "goals") == 0 and stat(0, "passes") == 1
+  })
+}
+
 fn served_minutes() -> List<Text> {
   sheet = anonymous().get("/matches/derby")
   List.filled_by(sheet.int_at("players.size"), index => {
