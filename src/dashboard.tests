@@ -41,6 +41,22 @@ fn Dashboard.follow(edit self) {
   @sheet = if reply.status() == 404 { none } else { json.decode<Sheet>(reply.body) }
 }
 
+fn expect_up_to_date(edit dashboards: [Dashboard], published: Map<Int, Happening>, time: Duration) {
+  expect becomes_true(time, () => {
+    anonymous().get("/feed").int_at("applied_through") == published.size
+  })
+
+  for edit dashboard in dashboards {
+    dashboard.follow()
+    facts = unretracted(published, dashboard.fixture)
+    if dashboard.sheet is some(sheet) {
+      expect_fresh_count(sheet, facts)
+    } else {
+      expect facts.is_empty()
+    }
+  }
+}
+
 type Step =
   | play(Fixture, Time, Deed, Player, Player?)
   | correction(back: u8)  // It retracts the event this far back, which may be itself.
@@ -77,19 +93,13 @@ test "whatever the feed says, open dashboards end up showing a fresh count" (ste
       Peers.publish([happening.json()])
       published[seq] = happening
 
-      // Its gap isn't noticed until a later event arrives.
+      // This leaves a gap for the next event to show, if there is one.
       if replace(edit is_dropped, false) { continue }
 
-      expect becomes_true(2s, () => anonymous().get("/feed").int_at("applied_through") == seq)
-      for edit dashboard in dashboards {
-        dashboard.follow()
-        facts = unretracted(published, dashboard.fixture)
-        if dashboard.sheet is some(sheet) {
-          expect_fresh_count(sheet, facts)
-        } else {
-          expect facts.is_empty()
-        }
-      }
+      expect_up_to_date(edit dashboards, published, time: 2s)
     }
+
+    // However the feed ended, nothing is left out for long.
+    expect_up_to_date(edit dashboards, published, time: 35s)
   })
 }
