@@ -28,9 +28,10 @@
 - An event makes no sense if one of its ids isn't valid Unicode, or has U+FFFD, the character that
   stands for such text. Bytes that aren't UTF-8 do no harm in a field that isn't read.
 - NaN and Infinity are read as null, and comments and trailing commas are skipped.
-- A gap is only noticed once a later event arrives.
-- A call to the provider that fails is made again within 10 seconds. Any wait that it asks for by
-  Retry-After comes first, up to a day, though a restart cuts that short.
+- If the live feed drops its latest events, they're found by a check that's made every 30 seconds.
+- Any other call to the provider that fails is made again within 10 seconds.
+- If the provider refuses a call with Retry-After, that wait comes first, up to a day. It doesn't
+  hold up the other kinds of call, and a restart cuts it short.
 - The provider's minutes are taken as given, so stoppage time counts only as far as they show it.
 - Being sent off ends a player's minutes, as a substitution does.
 - Only a player's first spell counts, so one who goes off and comes back on gains no more minutes.

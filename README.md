@@ -44,7 +44,8 @@ There's no sign-in, so anyone who can reach the server can read everything. No r
 Both calls return `{"events": […]}`, in up to 16 MiB.
 - `GET /live?after=N&limit=500` has events after number N, and is polled twice a second. It may drop,
   repeat or reorder them.
-- `GET /events?from=A&to=B` has those numbered A to B, including both. It's called to fill a gap.
+- `GET /events?from=A&to=B` has those numbered A to B, including both, as far as they exist. It's
+  called to fill a gap, and every 30 seconds for any events after the last one that arrived.
 
 Every event has a `seq` and a `type`. All but a retraction have a `match` and a whole `minute`. The
 ids of matches and players are texts of 1 to 200 bytes. An optional field may be null, and so may an
@@ -89,7 +90,8 @@ Only tested:
 - Reading the provider's JSON, saving each event that was read, and serving a sheet as JSON.
   Generated feeds go through the whole server, and are compared with a model that plays the match
   through.
-- That gaps are asked for until they're filled, through outages, crashes and disk faults.
+- That gaps are asked for until they're filled, through outages, crashes and disk faults, and that
+  events dropped from the end of the live feed are found.
 - That an open dashboard is told of each new revision, and so ends up showing a fresh count.
 - The list of matches, and the feed's count of held events and list of unreadable ones.
 - A season of 120,000 events through the built server, with a kill and 100 dashboards. It has

@@ -8,11 +8,12 @@ import server/jobs { Queue }
 import server/rules
 import server/saved_state { Tx }
 import ./catch_up { CatchUp }
-import ./event { Event, Seq }
+import ./event { Event, Seq, max_seq }
 import ./provider { Provider }
 import ./state { State, database }
 
 const poll_interval = 500ms
+const end_check_interval = 30s
 const longest_retry_delay = 10s
 
 // The most events that one change saves or applies, since other changes wait for it.
@@ -26,6 +27,7 @@ pub fn add_tasks(edit router: http.Router<()>) {
   }
 
   router.background(() => follow_live_feed())
+  router.background(() => keep_checking_the_end())
   router.background(
     () => CatchUp {}.run(database, :exact, _ => fill_gap(), keep_catching_up, options)
   )
@@ -58,6 +60,23 @@ fn poll() -> Bool fails error.Error {
   database.state().ledger.applied_through > position
 }
 
+// If the live feed drops its latest events, no gap shows until another comes, perhaps days later.
+fn keep_checking_the_end() {
+  while tasks.sleep(end_check_interval) is :woke {
+    ask_for_later_events() catch e {
+      if tasks.is_canceled() { return }
+      Log.line("couldn't check for events that the live feed dropped: {e}")
+    }
+  }
+}
+
+fn ask_for_later_events() fails error.Error {
+  // While events are held, the catch-up job is asking for the next one.
+  if database.state().ledger.holds_events() { return }
+  next = Seq.of(database.state().ledger.applied_through + 1) else return
+  save(settings.Given<Provider>.get().range(next, max_seq))
+}
+
 // Fails, and so is tried again later, unless the first missing event arrives.
 fn fill_gap() fails error.Error {
   gap = database.state().ledger.gap() else return
@@ -73,7 +92,7 @@ fn keep_catching_up(edit state: State, edit _tx: Tx, _job: Text, _outcome: ()) {
   state.ledger.apply_ready(batch_size)
 }
 
-// It's safe to save the same events again, or from two tasks at once.
+// It's safe to save the same events again, or from several tasks at once.
 fn save(events: Map<Seq, Event>) {
   for batch in events.entry_list().chunks(batch_size) {
     database.change(rules.no_caller(), (state, _) => {

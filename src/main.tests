@@ -89,13 +89,13 @@ test "the provider's token goes to the provider, and not to the log" {
 
 fn passes(count: Int) -> List<Text> { List.filled(count, pass(1, "ann")) }
 
-test "each gap is asked for, and nothing else is" {
+test "each gap is asked for once, and what follows the last event every 30 seconds" {
   with_server(() => {
     Peers.drop_from_live([1, 3, 4])
     Peers.publish(passes(6))
     expect catches_up(6)
-    wait(1m)
-    expect Peers.ranges_asked == [(1, 1), (3, 4)]
+    wait(70s)
+    expect Peers.ranges_asked == [(1, 1), (3, 4), (7, 506), (7, 506)]
   })
 }
 
@@ -249,6 +249,17 @@ test "a retraction that the live feed drops is found, though no event follows it
     Peers.publish([pass(8, "bo"), goal(9, "bo", "al"), retraction(2)])
     expect catches_up(3, 35s)
     expect stat(0, "goals") == 0 and stat(0, "passes") == 1
+  })
+}
+
+test "a check for dropped events that fails is made again, and doesn't hold up the live feed" {
+  with_server(() => {
+    Peers.pause("events", each(404, 429), until: from_now(50s))
+    wait(35s)
+    Peers.drop_from_live([2])
+    Peers.publish(passes(2))
+    expect catches_up(1) and Peers.calls_refused == 1
+    expect catches_up(2, 50s)
   })
 }
 
