@@ -347,6 +347,16 @@ test "an unreadable event holds nothing up, and is reported until it's retracted
   })
 }
 
+test "an unreadable event is logged once, though a gap has it sent at every poll" {
+  with_server(() => {
+    since = checkpoint()
+    Peers.withhold(1)
+    Peers.publish([pass(8, "al"), goal(9, "", "al")])
+    wait(10s)
+    expect since.log_lines().count(line => line.contains("event 2 can't be read")) == 1
+  })
+}
+
 fn open_dashboard() -> OpenStream { anonymous().stream("/matches/derby/live") }
 
 // Does what a dashboard does: waits to be told of a change, and then reads the sheet.
