@@ -357,6 +357,20 @@ test "an unreadable event is logged once, though a gap has it sent at every poll
   })
 }
 
+test "bad events that keep coming add at most a line to the log for each page" {
+  with_server(() => {
+    // They have no usable number, or are applied, or are held.
+    first = each(-100, 1, 2)
+    bad = each(goal(9, "", "al"), retraction(1_000), `{"type":7}`)
+    for seq in first..first + 50 { Peers.keep_sending(seq, bad) }
+    wait(2s)
+
+    since = checkpoint()
+    wait(3s)
+    expect since.log_lines().size <= since.outgoing_calls("GET").size
+  })
+}
+
 fn open_dashboard() -> OpenStream { anonymous().stream("/matches/derby/live") }
 
 // Does what a dashboard does: waits to be told of a change, and then reads the sheet.
