@@ -23,8 +23,9 @@
 ## Other rules that a user would notice
 - If two events arrive with one number, the first is kept, even while it's held past a gap.
 - An event that has a number but makes no sense, such as a goal with no scorer or a retraction of a
-  later event, counts for nothing and holds nothing up. It's logged, and listed by `GET /feed` until
-  the provider retracts it. One with no usable number is logged and skipped.
+  later event, counts for nothing and holds nothing up. It's logged once, and listed by `GET /feed`
+  until the provider retracts it. One with no usable number is skipped, and the first such on
+  each page is logged.
 - An event makes no sense if one of its ids isn't valid Unicode, or has U+FFFD, the character that
   stands for such text. Bytes that aren't UTF-8 do no harm in a field that isn't read.
 - NaN and Infinity are read as null, and comments and trailing commas are skipped.

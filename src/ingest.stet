@@ -8,8 +8,8 @@ import server/jobs { Queue }
 import server/rules
 import server/saved_state { Tx }
 import ./catch_up { CatchUp }
-import ./event { Event, Seq, max_seq }
-import ./provider { Provider }
+import ./event { Seq, max_seq }
+import ./provider { Delivery, Provider }
 import ./state { State, database }
 
 const poll_interval = 500ms
@@ -80,9 +80,9 @@ fn ask_for_later_events() fails error.Error {
 // Fails, and so is tried again later, unless the first missing event arrives.
 fn fill_gap() fails error.Error {
   gap = database.state().ledger.gap() else return
-  events = settings.Given<Provider>.get().range(gap.from, gap.to)
-  save(events)
-  if not events.has(gap.from) {
+  delivery = settings.Given<Provider>.get().range(gap.from, gap.to)
+  save(delivery)
+  if not delivery.events.has(gap.from) {
     fail error.other("the provider didn't send event {gap.from}")
   }
 }
@@ -93,10 +93,20 @@ fn keep_catching_up(edit state: State, edit _tx: Tx, _job: Text, _outcome: ()) {
 }
 
 // It's safe to save the same events again, or from several tasks at once.
-fn save(events: Map<Seq, Event>) {
-  for batch in events.entry_list().chunks(batch_size) {
-    database.change(rules.no_caller(), (state, _) => {
-      for entry in batch { state.ledger.receive(entry.key, entry.value) }
+fn save(delivery: Delivery) {
+  for batch in delivery.events.entry_list().chunks(batch_size) {
+    database.change(rules.no_caller(), (state, tx) => {
+      for entry in batch {
+        // The live feed sends a held event again at every poll, so only its first arrival is
+        // logged.
+        if delivery.faults.get(entry.key) is some(fault)
+            and not state.ledger.entries.has(entry.key) {
+          tx.log_after_commit("event {entry.key} can't be read: {fault}")
+        }
+
+        state.ledger.receive(entry.key, entry.value)
+      }
+
       state.ledger.apply_ready(batch_size)
     })
   }

@@ -339,7 +339,7 @@ test "an unreadable event holds nothing up, and is reported until it's retracted
     Peers.publish([goal(9, "", "al"), pass(10, "al")])
     expect catches_up(2)
     expect anonymous().get("/feed").json_at("unreadable") == "[1]"
-    expect since.was_logged("event 1 can't be read")
+    expect since.was_logged(`event 1 can't be read: "scorer": must have 1 to 200 bytes`)
 
     Peers.publish([retraction(1)])
     expect catches_up(3)

@@ -10,6 +10,9 @@ import ./event { Action, Event, Foul, MatchId, Minute, Play, PlayerId, Seq }
 // The most events that are asked for in one call.
 const page_size = 500
 
+// A page's events by their numbers, and what's wrong with each one that's unreadable.
+pub data Delivery { events: Map<Seq, Event>, faults: Map<Seq, LogLine> }
+
 pub type Provider { api: web.Client }
 
 pub fn Provider.from_settings() -> Provider {
@@ -20,17 +23,17 @@ pub fn Provider.from_settings() -> Provider {
 }
 
 // Reads the live feed, which may leave events out, repeat them or send them out of order.
-pub fn Provider.live(self, after: Int) -> Map<Seq, Event> {
+pub fn Provider.live(self, after: Int) -> Delivery {
   @fetch("/live?after={after}&limit={page_size}")
 }
 
 // Asks for the events numbered `from` to `to`, or as many of the first ones as fit in a page.
-pub fn Provider.range(self, from: Seq, to: Seq) -> Map<Seq, Event> {
+pub fn Provider.range(self, from: Seq, to: Seq) -> Delivery {
   @fetch("/events?from={from}&to={min(to, from + page_size - 1)}")
 }
 
 // If the provider says to wait, this does so before it fails, so that no caller is back too soon.
-fn Provider.fetch(self, path: Url) -> Map<Seq, Event> {
+fn Provider.fetch(self, path: Url) -> Delivery {
   reply = @api.get(path) catch e {
     if e.wait() > 0s {
       Log.line("the provider said to wait {e.wait()}")
@@ -55,13 +58,13 @@ data Setting { match_id: MatchId, minute: Minute }
 Setting is Json { match_id as "match" }
 data FoulFields is Json { player: PlayerId, sent_off: Bool? }
 
-// Returns a page's events by their numbers. If it has a number twice, the first is kept.
-fn parse_page(body: [u8]) -> Map<Seq, Event> fails error.Error {
+// If a page has a number twice, the first is kept.
+fn parse_page(body: [u8]) -> Delivery fails error.Error {
   // If one bad byte or NaN spoiled its page, the feed would never get past it.
   text = json.make_strict(body.utf8_lossy(), :null)
   page = json.decode<Page>(text) catch e { fail error.other("the provider's page is bad: {e}") }
   listed = page.events else fail error.other("the provider's page has no list of events")
-  var events = Map<Seq, Event>()
+  var events = Map<Seq, Event>(), faults = Map<Seq, LogLine>(), has_skipped = false
   for raw in listed else [] {
     // A provider that ignores the limit can send a page that's long enough to hold up requests.
     if not tasks.yield_now() {
@@ -70,18 +73,22 @@ fn parse_page(body: [u8]) -> Map<Seq, Event> fails error.Error {
 
     // If this was meant to have a number, that shows up as a gap, and is asked for again.
     Numbered { seq } = raw.decode<Numbered>() catch e {
-      Log.line("skipped an event with no sequence number: {e}")
+      if not has_skipped {
+        Log.line("skipping a page's events that have no sequence number: {e}")
+      }
+
+      has_skipped = true
       continue
     }
 
     if events.has(seq) { continue }
     events[seq] = parse_event(seq, raw) catch e {
-      Log.line("event {seq} can't be read: {e}")
+      faults[seq] = "{e}"
       Event.unreadable
     }
   }
 
-  events
+  Delivery { events, faults }
 }
 
 fn parse_event(seq: Seq, raw: RawJson) -> Event {

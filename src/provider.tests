@@ -1,7 +1,9 @@
 import ./event { Foul, Goal, Solo, Substitution }
 
 // Parses a page that has just event 5, with these fields.
-fn parsed(fields: Str) -> Event? { parse_page(`{"events":[{"seq":5,` + fields + "}]}").get(5) }
+fn parsed(fields: Str) -> Event? {
+  parse_page(`{"events":[{"seq":5,` + fields + "}]}").events.get(5)
+}
 
 fn reads_as(fields: Str, action: Action) -> Bool {
   parsed(`"match":"m","minute":9,` + fields)
@@ -87,14 +89,14 @@ test "an event that makes no sense keeps its number" {
 test "an event with no usable number doesn't spoil its page" {
   bad = each(`{}`, `null`, `{"seq":0}`, `{"seq":"1"}`, `{"seq":9007199254740992}`)
   page = parse_page(`{"events":[` + bad + `,{"seq":2,"type":"retraction","retracts":1}]}`)
-  expect page.keys() == [2]
+  expect page.events.keys() == [2]
 }
 
 // Parses a page of two events. In the first, which has these fields, each % is a Latin-1 ü.
 fn parsed_with_bad_byte(fields: Str) -> Map<Seq, Event> {
   page =
     `{"events":[{"seq":1,"minute":9,` + fields + `},{"seq":2,"type":"retraction","retracts":1}]}`
-  parse_page(page.bytes.map(byte => if byte == '%' { u8(0xfc) } else { byte }))
+  parse_page(page.bytes.map(byte => if byte == '%' { u8(0xfc) } else { byte })).events
 }
 
 test "a byte that isn't UTF-8 does no harm in a field that isn't read" {
@@ -135,10 +137,12 @@ test "an id is kept as it's written, whatever it looks like" {
 
 test "the first event with a number is the one that's kept" {
   page = parse_page(`{"events":[{"seq":2,"type":"retraction","retracts":1},{"seq":2}]}`)
-  expect page.get(2) == Event.retraction(1)
+  expect page.events.get(2) == Event.retraction(1)
 }
 
-test "a page whose list is null has no events" { expect parse_page(`{"events":null}`).is_empty() }
+test "a page whose list is null has no events" {
+  expect parse_page(`{"events":null}`).events.is_empty()
+}
 
 test "a page that's cut off or has no list is refused" {
   expect parse_page(each(`{"events":[{"seq":1}`, `{}`, "")) fails error.Error { .. }
