@@ -1,6 +1,5 @@
 // What each play adds to its players' statistics.
 import ./event { Action, PlayerId }
-import ./soundness { names }
 
 // One player's totals in one match.
 pub data Counts {
@@ -20,13 +19,6 @@ pub fn players_in(action: Action) -> (PlayerId?, PlayerId?) {
     :substitution(change) => pair(change.off, change.on)
     :other => (none, none)
   }
-}
-
-pub fn involves(action: Action, player: PlayerId) -> Bool {
-  claim result == names(action, player)
-
-  (first, second) = players_in(action)
-  first == player or second == player
 }
 
 fn pair(first: PlayerId, second: PlayerId?) -> (PlayerId?, PlayerId?) {

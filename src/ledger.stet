@@ -2,12 +2,12 @@
 // Only this module's functions can change them.
 import json { Json }
 import server/store
-import ./counts { Counts, involves, players_in }
+import ./counts { Counts, players_in }
 import ./event { Event, MatchId, Minute, Play, PlayerId, Seq, max_seq }
 import ./minutes { player_joining, player_leaving }
 import ./soundness {
   brings_on, counted_play, has_held_event, has_same_events, is_elapsed_time, is_named_before,
-  is_sound, is_waiting, revises_changes, takes_off,
+  is_sound, is_waiting, names, revises_changes, takes_off,
 }
 
 pub type Status =
@@ -21,6 +21,7 @@ pub data Entry { event: Event, status: Status }
 pub data EntryIndexes {
   unreadable: store.Index<Seq>,
   clock: store.Index<(MatchId, Minute)>,
+  named: store.Index<(MatchId, PlayerId)>,
   moves: store.Index<(MatchId, PlayerId)>,  // the plays that take a player on or off
 }
 
@@ -30,6 +31,9 @@ pub EntryIndexes is store.Indexes<Seq, Entry> {
     if entry.event is :unreadable { @unreadable.add(seq) }
     :play(play) = entry.event else return
     @clock.add((play.match_id, play.minute))
+    (first, second) = players_in(play.action)
+    if first is some(player) { @named.add((play.match_id, player)) }
+    if second is some(player) { @named.add((play.match_id, player)) }
     if player_leaving(play.action) is some(player) { @moves.add((play.match_id, player)) }
     if player_joining(play.action) is some(player) { @moves.add((play.match_id, player)) }
   }
@@ -169,29 +173,26 @@ pub fn Ledger.moves(self, match_id: MatchId, player: PlayerId) -> List<Play> {
   @entries.all_with_key(it => it.moves, (match_id, player)).values().map(it => it.indexed_play())
 }
 
-// Whether a counted play names the player before this minute. It reads all of the match's plays.
+// Whether a counted play names the player before this minute.
 pub fn Ledger.names_before(self, match_id: MatchId, player: PlayerId, minute: Minute) -> Bool {
   claim result == is_named_before(self, match_id, player, minute)
 
-  @plays(match_id).any(play => play.minute < minute and involves(play.action, player))
+  @plays_by(match_id, player).any(play => play.minute < minute)
 }
 
-// Returns the match's counted plays.
-fn Ledger.plays(self, match_id: MatchId) -> List<Play> {
+// Returns the counted plays that name a player.
+fn Ledger.plays_by(self, match_id: MatchId, player: PlayerId) -> List<Play> {
   claim every seq: Seq {
-    if counted_play(self, match_id, seq) is some(play) { result.has(play) }
+    if counted_play(self, match_id, seq) is some(play) and names(play.action, player) {
+      result.has(play)
+    }
   }
 
   claim every play in result {
-    any seq: Seq { counted_play(self, match_id, seq) == play }
+    names(play.action, player) and any seq: Seq { counted_play(self, match_id, seq) == play }
   }
 
-  rows = @entries.all_by(it => it.clock).under(match_id).to_list()
-  prove every (seq, entry) in rows {
-    entry.event is :play(play) and counted_play(self, match_id, seq) == play
-  }
-
-  rows.map(((_, entry)) => entry.indexed_play())
+  @entries.all_with_key(it => it.named, (match_id, player)).values().map(it => it.indexed_play())
 }
 
 // Returns the numbers of the latest events that couldn't be read and haven't been retracted.

@@ -175,6 +175,16 @@ def check_dashboards():
         stream.close()
 
 
+def check_many_returns():
+    """Each player goes off and comes straight back on, so the sheet looks for an earlier play."""
+    players = [f"p{n}" for n in range(10_000)]
+    for player in players:
+        publish(type="lineup", match="rolling", minute=0, player=player)
+        publish(type="substitution", match="rolling", minute=60, off=player, on=player)
+    wait_until_applied(len(feed))
+    assert [line["minutes"] for line in get("/matches/rolling")["players"]] == [60] * len(players)
+
+
 def check_largest_page():
     """One page has as many events as fit, last first, and each is by another player."""
     page, size = [], 100
@@ -203,6 +213,7 @@ def main():
         wait_until_applied(len(feed))
         check_dashboards()
         check_sheets()
+        check_many_returns()
         check_largest_page()
         server.terminate()
         assert server.wait(30) == 0, "the server didn't stop cleanly"
