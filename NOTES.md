@@ -9,7 +9,19 @@
   the provider sends it again under a new number if it was right after all.
 - **Is a goal also a shot?** We count only shot events, so a provider that means both sends both.
 - **Who started the match?** None of the spec's events says. We take it that a player started
-  unless a substitution brought them on.
+  unless a substitution brought them on, even if a lineup lists them. So a substitute has minutes
+  from kick-off while their substitution is retracted, and so has one who's sent off from the bench.
+  If the provider always sends lineups, those could decide it.
+- **Should a later copy replace an event that couldn't be read?** We keep the first and don't ask
+  again, so it's lost until the provider sends it under a new number. If it was a retraction, its
+  target stays counted. The alternative is to treat it as a gap, which would hold up every match.
+- **Can the provider give an event the wrong number?** We take it that it can't. One that's numbered
+  too high is held, and takes the place of the real event with that number. Until then it shows as
+  a gap, and real gaps take up to 10 seconds to fill. Trusting only `/events` past a gap would avoid
+  that, at the cost of more calls.
+- **What if one page can never be read?** A page that has a syntax error, is over 16 MiB or takes
+  over 5 seconds is refused at every try, which holds up every match. Only the log says why, as it
+  does of an outage. We could ask for smaller pages, and show the last failure in `GET /feed`.
 - **Who may read the statistics?** The spec has no sign-in, so anyone who can reach the server may.
 
 ## Rules that must always hold
@@ -40,6 +52,8 @@
   earlier minute names them, and otherwise has played none.
 - An event still counts if it's timed after its player went off.
 - A player leaves the sheet once every event that names them is retracted. A match stays listed.
+- A match can't be fetched if its id has a control character, or a `.` or `..` as a path segment.
+  It's still counted and listed.
 - A match with no applied event is 404, but its stream can be opened ahead of kick-off.
 - Changes that come close together may reach a dashboard as one event.
 - One address may have 100 streams open, and a further one gets 429.

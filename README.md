@@ -41,7 +41,7 @@ There's no sign-in, so anyone who can reach the server can read everything. No r
 | `GET /healthz` | 200 while the server is up, even if the provider isn't |
 
 ## The provider's API
-Both calls return `{"events": […]}`, in up to 16 MiB.
+Both calls return `{"events": […]}`, in up to 16 MiB and within 5 seconds.
 - `GET /live?after=N&limit=500` has events after number N, and is polled twice a second. It may drop,
   repeat or reorder them.
 - `GET /events?from=A&to=B` has those numbered A to B, including both, as far as they exist. It's
@@ -87,11 +87,12 @@ Checked at every save, which is refused otherwise:
 - An event is never replaced or removed.
 
 Only tested:
-- Reading the provider's JSON, saving each event that was read, and serving a sheet as JSON.
-  Generated feeds go through the whole server, and are compared with a model that plays the match
-  through.
+- Reading the provider's JSON, saving each event that was read, applying it when its turn comes, and
+  serving a sheet as JSON. Generated feeds go through the whole server, and are compared with a
+  model that plays the match through.
 - That gaps are asked for until they're filled, through outages, crashes and disk faults, and that
   events dropped from the end of the live feed are found.
+- That the provider's Retry-After is heeded, and that a repeated bad event doesn't flood the log.
 - That an open dashboard is told of each new revision, and so ends up showing a fresh count.
 - The list of matches, and the feed's count of held events and list of unreadable ones.
 - A season of 120,000 events through the built server, with a kill and 100 dashboards. It has
