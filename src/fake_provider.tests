@@ -2,6 +2,9 @@
 import json
 import server/scenarios { FakeResponse, PeerRequest, Peers }
 
+// What goes wrong with every reply that includes a certain event.
+pub type Flaw = stray_quote | stall | hang_up | server_error
+
 pub shared type FakeProvider {
   published: List<Text> = [],  // Event n is at n - 1.
   dropped: Set<Int> = Set(),   // The live feed leaves these out.
@@ -12,6 +15,9 @@ pub shared type FakeProvider {
   // A route that's paused refuses each call with this status, and says when to come back.
   pauses: Map<Text, (Int, Moment)> = Map(),
   pub readonly calls_refused: Int = 0,
+
+  flaws: Map<Int, Flaw> = Map(),
+  ms_per_event: Int = 0,
 }
 
 pub fn FakeProvider.new() -> FakeProvider { FakeProvider {} }
@@ -41,6 +47,12 @@ pub fn FakeProvider.pause(edit self, route: Str, status: Int, until: Moment) {
   @pauses[route] = (status, until)
 }
 
+pub fn FakeProvider.spoil(edit self, seq: Int, flaw: Flaw) { @flaws[seq] = flaw }
+
+pub fn FakeProvider.mend(edit self) { @flaws.clear() }
+
+pub fn FakeProvider.slow_down(edit self, per_event: Duration) { @ms_per_event = per_event.ms() }
+
 pub FakeProvider is Peers {
   fn respond(edit self, request: PeerRequest) -> FakeResponse {
     if @pauses.get(request.route[1]) is some((status, until)) and request.at < until {
@@ -49,15 +61,15 @@ pub FakeProvider is Peers {
       return FakeResponse { status, headers: [("retry-after", "{seconds}")] }
     }
 
-    var events = List<Text>()
+    var seqs = List<Int>()
     match request.route {
       ["GET", "live"] => {
         for seq in number(request, "after") + 1..=@published.size {
-          if events.size == number(request, "limit") { break }
-          if not @dropped.has(seq) { events.push(@published[seq - 1]) }
+          if seqs.size == number(request, "limit") { break }
+          if not @dropped.has(seq) { seqs.push(seq) }
         }
 
-        events.extend(@repeats)
+        @page(seqs, @repeats)
       }
       ["GET", "events"] => {
         from = number(request, "from")
@@ -65,14 +77,33 @@ pub FakeProvider is Peers {
         expect 1 <= from <= to < from + 500
         @ranges_asked.push((from, to))
         for seq in from..=min(to, @published.size) {
-          if not @withheld.has(seq) { events.push(@published[seq - 1]) }
+          if not @withheld.has(seq) { seqs.push(seq) }
         }
+
+        @page(seqs, [])
       }
-      else => return FakeResponse { status: 404 }
+      else => FakeResponse { status: 404 }
+    }
+  }
+}
+
+fn FakeProvider.page(self, seqs: [Int], repeats: [Text]) -> FakeResponse {
+  var events = List<Text>(), status = 200, delay_ms = seqs.size * @ms_per_event
+  for seq in seqs {
+    var event = copy @published[seq - 1]
+    match @flaws.get(seq) {
+      some(:stray_quote) => event = event.replace(`"type"`, `"ty"pe"`)
+      some(:stall) => delay_ms += 6_000
+      some(:hang_up) => status = 0
+      some(:server_error) => status = 500
+      none => {}
     }
 
-    FakeResponse { body: `{"events":[` + events.join(",") + "]}" }
+    events.push(event)
   }
+
+  events.extend(repeats)
+  FakeResponse { status, body: `{"events":[` + events.join(",") + "]}", delay_ms }
 }
 
 fn number(request: PeerRequest, name: Str) -> Int {

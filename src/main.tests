@@ -3,7 +3,7 @@ import server/scenarios {
   OpenStream, Peers, Reply, anonymous, becomes_true, checkpoint, consistently, peer_address,
   power_loss, set_disk_fault, set_peer, start, wait,
 }
-import ./fake_provider { FakeProvider, foul, full_time, goal, pass, retraction, substitution }
+import ./fake_provider { FakeProvider, foul, full_time, goal, pass, play, retraction, substitution }
 
 with scenarios, Peers = FakeProvider.new()
 
@@ -436,5 +436,34 @@ test "whatever fails, the corrected statistics come out the same" {
           `{"player":"cy","goals":1,"assists":0,"shots":0,"passes":0,"minutes":9}`,
         ].join(",")
         + "]"
+  })
+}
+
+test "a backlog is read from a provider that's too slow for a full page" {
+  with_server(() => {
+    Peers.slow_down(12ms)
+    Peers.publish(passes(600))
+    expect catches_up(600, 2m) and stat(0, "passes") == 600
+  })
+}
+
+test "a backlog is read though a full page of it is too large" {
+  with_server(() => {
+    large = play("pass", 1).put("player", "ann").put("tracking", "x".repeat(40_000)).finish()
+    Peers.publish(List.filled(600, large))
+    expect catches_up(600, 2m) and stat(0, "passes") == 600
+  })
+}
+
+test "an event that spoils its page holds up only those after it, until it's mended" {
+  with_server(() => {
+    Peers.spoil(6, :stray_quote)
+    Peers.publish(passes(10))
+    wait(2m)
+    expect applied_through() == 5 and stat(0, "passes") == 5
+    expect anonymous().get("/feed").json_at("unreadable") == "[]"
+
+    Peers.mend()
+    expect catches_up(10, 1m) and stat(0, "passes") == 10
   })
 }
