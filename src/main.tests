@@ -3,7 +3,9 @@ import server/scenarios {
   OpenStream, Peers, Reply, anonymous, becomes_true, checkpoint, consistently, peer_address,
   power_loss, set_disk_fault, set_peer, start, wait,
 }
-import ./fake_provider { FakeProvider, foul, full_time, goal, pass, play, retraction, substitution }
+import ./fake_provider {
+  FakeProvider, Flaw, foul, full_time, goal, pass, play, retraction, substitution,
+}
 
 with scenarios, Peers = FakeProvider.new()
 
@@ -465,5 +467,36 @@ test "an event that spoils its page holds up only those after it, until it's men
 
     Peers.mend()
     expect catches_up(10, 1m) and stat(0, "passes") == 10
+  })
+}
+
+// How the provider treats one event.
+data Treatment { is_dropped: Bool, flaw: Flaw? }
+type Treatments = List<Treatment> where 1 <= it.size <= 8
+
+// At 4 seconds an event, only a page of one arrives in time.
+type SecondsPerEvent = Int where 0 <= it <= 4
+
+test "every event that the provider can send by itself is counted, once all before it have come" (
+  treatments: Treatments,
+  seconds: SecondsPerEvent,
+  is_live_feed_down: Bool,
+) {
+  with_server(() => {
+    for index, treatment in treatments {
+      if treatment.is_dropped { Peers.drop_from_live([index + 1]) }
+      if treatment.flaw is some(flaw) { Peers.spoil(index + 1, flaw) }
+    }
+
+    if is_live_feed_down { Peers.pause("live", 503, until: from_now(24h)) }
+    Peers.slow_down(Duration.from_seconds(seconds))
+    Peers.publish(passes(treatments.size))
+    sendable = treatments.find_where(it => it.flaw is not none) else treatments.size
+    expect catches_up(sendable, 10m)
+    wait(1m)
+    expect applied_through() == sendable
+
+    Peers.mend()
+    expect catches_up(treatments.size, 10m) and stat(0, "passes") == treatments.size
   })
 }
