@@ -19,9 +19,6 @@
   too high is held, and takes the place of the real event with that number. Until then it shows as
   a gap, and real gaps take up to 10 seconds to fill. Trusting only `/events` past a gap would avoid
   that, at the cost of more calls.
-- **What if one page can never be read?** A page that has a syntax error, is over 16 MiB or takes
-  over 5 seconds is refused at every try, which holds up every match. Only the log says why, as it
-  does of an outage. We could ask for smaller pages, and show the last failure in `GET /feed`.
 - **Who may read the statistics?** The spec has no sign-in, so anyone who can reach the server may.
 
 ## Rules that must always hold
@@ -31,6 +28,10 @@
 4. A gap is asked for until it's filled, even across a crash or an outage.
 5. Nobody has played for longer than the match has run, or past their substitution off.
 6. An open dashboard ends up showing the current numbers.
+7. Every event that the provider can send by itself is counted in the end, once all before it have
+   come. None is skipped or given up on because a page failed.
+8. After the first minute of an outage, the live feed and a gap are each asked for at most every
+   10 seconds, and dropped events every 30.
 
 ## Other rules that a user would notice
 - If two events arrive with one number, the first is kept, even while it's held past a gap.
@@ -42,6 +43,14 @@
   stands for such text. Bytes that aren't UTF-8 do no harm in a field that isn't read.
 - NaN and Infinity are read as null, and comments and trailing commas are skipped.
 - If the live feed drops its latest events, they're found by a check that's made every 30 seconds.
+  While its pages are small and bring events, it goes on to the next at once.
+- A page that's too slow, too large, cut off or not JSON is followed by one a quarter of its size,
+  down to one event. In the first 20 seconds of a call's failures, that's asked for at once. Any
+  other failure shrinks the page too, from the third in a row.
+- Each page that's read doubles the size, up to 500. If even a page of one had failed, it goes
+  straight back to 500.
+- An event that can't be had even alone is missing, and not unreadable. It holds up every match,
+  and is asked for until it comes.
 - Any other call to the provider that fails is made again within 10 seconds.
 - If the provider refuses a call with Retry-After, that wait comes first, up to a day. It doesn't
   hold up the other kinds of call, and a restart cuts it short.

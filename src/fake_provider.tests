@@ -5,6 +5,15 @@ import server/scenarios { FakeResponse, PeerRequest, Peers }
 // What goes wrong with every reply that includes a certain event.
 pub type Flaw = stray_quote | stall | hang_up | server_error
 
+// What every call gets during an outage.
+pub table Outage | response: FakeResponse {
+  unavailable    | FakeResponse { status: 503 }
+  silent         | FakeResponse { delay_ms: 60_000 }
+  error_page     | FakeResponse { body: "<h1>Back soon</h1>" }
+}
+
+pub data Asked { route: Text, size: Int, at: Moment }
+
 pub shared type FakeProvider {
   published: List<Text> = [],  // Event n is at n - 1.
   dropped: Set<Int> = Set(),   // The live feed leaves these out.
@@ -18,6 +27,8 @@ pub shared type FakeProvider {
 
   flaws: Map<Int, Flaw> = Map(),
   ms_per_event: Int = 0,
+  outage: Outage? = none,
+  pub readonly asked: List<Asked> = [],
 }
 
 pub fn FakeProvider.new() -> FakeProvider { FakeProvider {} }
@@ -49,12 +60,19 @@ pub fn FakeProvider.pause(edit self, route: Str, status: Int, until: Moment) {
 
 pub fn FakeProvider.spoil(edit self, seq: Int, flaw: Flaw) { @flaws[seq] = flaw }
 
-pub fn FakeProvider.mend(edit self) { @flaws.clear() }
+pub fn FakeProvider.break_down(edit self, outage: Outage) { @outage = outage }
+
+pub fn FakeProvider.mend(edit self) {
+  @flaws.clear()
+  @outage = none
+}
 
 pub fn FakeProvider.slow_down(edit self, per_event: Duration) { @ms_per_event = per_event.ms() }
 
 pub FakeProvider is Peers {
   fn respond(edit self, request: PeerRequest) -> FakeResponse {
+    @asked.push(Asked { route: request.route[1], size: size_asked(request), at: request.at })
+    if @outage is some(outage) { return outage.response }
     if @pauses.get(request.route[1]) is some((status, until)) and request.at < until {
       @calls_refused += 1
       seconds = (until - request.at).ms().ceil_div(1000)
@@ -104,6 +122,11 @@ fn FakeProvider.page(self, seqs: [Int], repeats: [Text]) -> FakeResponse {
 
   events.extend(repeats)
   FakeResponse { status, body: `{"events":[` + events.join(",") + "]}", delay_ms }
+}
+
+fn size_asked(request: PeerRequest) -> Int {
+  if request.route[1] == "live" { return number(request, "limit") }
+  number(request, "to") - number(request, "from") + 1
 }
 
 fn number(request: PeerRequest, name: Str) -> Int {

@@ -72,9 +72,14 @@ fn keep_checking_the_end() {
 
 fn ask_for_later_events() fails error.Error {
   // While events are held, the catch-up job is asking for the next one.
-  if database.state().ledger.holds_events() { return }
-  next = Seq.of(database.state().ledger.applied_through + 1) else return
-  save(settings.Given<Provider>.get().range(next, max_seq))
+  while not database.state().ledger.holds_events() {
+    next = Seq.of(database.state().ledger.applied_through + 1) else return
+    delivery = settings.Given<Provider>.get().range(next, max_seq)
+    save(delivery)
+
+    // A small page may be all that the provider can send at once, and not all that it has.
+    if not (delivery.is_small and delivery.events.has(next)) { return }
+  }
 }
 
 // Fails, and so is tried again later, unless the first missing event arrives.

@@ -9,6 +9,7 @@ import server/auth
 import server/config
 import server/http
 import server/saved_state
+import ./calls { Board, Calls }
 import ./ingest
 import ./provider { Provider }
 import ./routes
@@ -33,7 +34,7 @@ fn main() {
   // Check the settings first, since opening the data may upgrade it, and that can't be undone.
   http_config.validate(host)
   provider = Provider.from_settings()
-  with saved_state.Store = database.open() {
+  with saved_state.Store = database.open(), Calls = Board.new() {
     cores.each(config.core_count(port), _ => {
       with settings.Given = settings.give(provider), Http = client.new_pool() {
         http.serve(

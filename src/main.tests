@@ -4,7 +4,7 @@ import server/scenarios {
   power_loss, set_disk_fault, set_peer, start, wait,
 }
 import ./fake_provider {
-  FakeProvider, Flaw, foul, full_time, goal, pass, play, retraction, substitution,
+  FakeProvider, Flaw, Outage, foul, full_time, goal, pass, play, retraction, substitution,
 }
 
 with scenarios, Peers = FakeProvider.new()
@@ -498,5 +498,78 @@ test "every event that the provider can send by itself is counted, once all befo
 
     Peers.mend()
     expect catches_up(treatments.size, 10m) and stat(0, "passes") == treatments.size
+  })
+}
+
+test "a gap is filled in smaller pages by a provider that's too slow for a full one" {
+  with_server(() => {
+    Peers.slow_down(12ms)
+    Peers.drop_from_live(List.filled_by(600, i => i + 1))
+    Peers.publish(passes(601))
+    expect catches_up(601, 25s)
+  })
+}
+
+test "events that the live feed dropped from its end are found in one check, however small its pages" {
+  with_server(() => {
+    Peers.spoil(6, :stray_quote)
+    Peers.drop_from_live(List.filled_by(10, i => i + 1))
+    Peers.publish(passes(10))
+    expect catches_up(5, 35s)
+  })
+}
+
+fn sizes_asked(route: Str, after: Moment) -> List<Int> {
+  Peers.asked.filter(it => it.route == route and it.at >= after).map(it => it.size)
+}
+
+test "once an outage is over, one small page shows it, and the rest are full" {
+  with_server(() => {
+    Peers.break_down(each(Outage.all))
+    wait(5m)
+    Peers.publish(passes(1100))
+    Peers.mend()
+    mended_at = from_now(0s)
+    expect catches_up(1100, 16s)
+    wait(1m)
+    for route in ["live", "events"] {
+      sizes = sizes_asked(route, after: mended_at)
+      expect sizes[0] == 1 and sizes[1..].all(size => size == 500)
+    }
+  })
+}
+
+test "a provider that's only busy for a moment is still asked for full pages" {
+  with_server(() => {
+    Peers.break_down(:unavailable)
+    wait(1s)
+    Peers.publish(passes(600))
+    Peers.mend()
+    expect catches_up(600, 3s)
+    expect Peers.asked.all(it => it.size == 500)
+  })
+}
+
+// The shortest time between two calls of a route.
+fn shortest_pause(route: Str, after: Moment) -> Duration? {
+  times = Peers.asked.filter(it => it.route == route and it.at >= after).map(it => it.at)
+  List.filled_by(times.size - 1, i => times[i + 1] - times[i]).min()
+}
+
+test "after an outage's first minute, smaller pages bring no extra calls" {
+  with_server(() => {
+    has_gap = each(false, true)
+    if has_gap { Peers.keep_sending(1_000, pass(1, "ann")) }
+
+    // It begins just before a check for dropped events, or just after one.
+    wait(each(29s, 31s))
+    Peers.break_down(each(Outage.all))
+    wait(1m)
+    settled_at = from_now(0s)
+    Peers.break_down(each(Outage.all))
+    wait(2m)
+    expect shortest_pause("live", after: settled_at) is some(pause) and pause >= 10s
+    expect shortest_pause("events", after: settled_at) is some(pause)
+      and pause >= if has_gap { 10s } else { 30s }
   })
 }

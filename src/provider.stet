@@ -4,14 +4,15 @@ import json { Json, RawJson }
 import settings
 import tasks
 import web
+import ./calls { Call, Calls, Fault, PageSize, full_page }
 import ./counts { players_in }
 import ./event { Action, Event, Foul, MatchId, Minute, Play, PlayerId, Seq }
 
-// The most events that are asked for in one call.
-const page_size = 500
-
-// A page's events by their numbers, and what's wrong with each one that's unreadable.
-pub data Delivery { events: Map<Seq, Event>, faults: Map<Seq, LogLine> }
+pub data Delivery {
+  events: Map<Seq, Event>,
+  faults: Map<Seq, LogLine>,  // what's wrong with each event that's unreadable
+  is_small: Bool = false,     // Less than a full page was asked for.
+}
 
 pub type Provider { api: web.Client }
 
@@ -24,26 +25,52 @@ pub fn Provider.from_settings() -> Provider {
 
 // Reads the live feed, which may leave events out, repeat them or send them out of order.
 pub fn Provider.live(self, after: Int) -> Delivery {
-  @fetch("/live?after={after}&limit={page_size}")
+  @fetch(:live, full_page, size => "/live?after={after}&limit={size}")
 }
 
 // Asks for the events numbered `from` to `to`, or as many of the first ones as fit in a page.
 pub fn Provider.range(self, from: Seq, to: Seq) -> Delivery {
-  @fetch("/events?from={from}&to={min(to, from + page_size - 1)}")
+  require from <= to
+
+  @fetch(:events, min(to - from + 1, full_page), size => "/events?from={from}&to={from + size - 1}")
 }
 
-// If the provider says to wait, this does so before it fails, so that no caller is back too soon.
-fn Provider.fetch(self, path: Url) -> Delivery {
-  reply = @api.get(path) catch e {
-    if e.wait() > 0s {
-      Log.line("the provider said to wait {e.wait()}")
-      _ = tasks.sleep(e.wait())
+// Asks for `wanted` events, or fewer if that many can't be had at once. If the provider says to
+// wait, this does so before it fails, so that no caller is back too soon.
+fn Provider.fetch(self, call: Call, wanted: PageSize, path: fn(PageSize) -> Url) -> Delivery {
+  loop {
+    size = min(wanted, Calls.health(call).page_size)
+    sent = @api.send(path(size), web.Request {})
+    fault = fault_if_unread(sent)
+    delivery = parse_page(sent.require_success(web.Request {}).body) catch e {
+      if tasks.is_canceled() { fail e }
+      tries_again = Calls.note_failure(call, size, fault, Clock.now())
+      if e.wait() > 0s {
+        Log.line("the provider said to wait {e.wait()}")
+        _ = tasks.sleep(e.wait())
+      }
+
+      if not tries_again { fail e }
+      Log.line("asking the provider for fewer than {size} events: {e}")
+      continue
     }
 
-    fail e
+    Calls.note_success(call)
+    return Delivery { ..delivery, is_small: size < full_page }
   }
+}
 
-  parse_page(reply.body)
+// What's to blame if no page can be read from this result.
+fn fault_if_unread(sent: web.SendResult) -> Fault {
+  if sent.status() is some(status) and status is not 200..=299 { return :status(status) }
+  match sent {
+    :response(_) => :bad_page
+    :too_large(_, _) => :too_large
+    :timed_out | :truncated(_, :timed_out | :stalled | :out_of_time) => :too_slow
+    :truncated(_, _) => :cut_off
+    :not_sent(_) | :invalid(_) => :no_connection
+    :lost(_) | :canceled(_) => :hung_up
+  }
 }
 
 // Each event is decoded apart from the others, so that a bad one doesn't spoil its page. The list

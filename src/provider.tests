@@ -147,3 +147,8 @@ test "a page whose list is null has no events" {
 test "a page that's cut off or has no list is refused" {
   expect parse_page(each(`{"events":[{"seq":1}`, `{}`, "")) fails error.Error { .. }
 }
+
+test "a syntax error in one event refuses its page, so that the event is asked for again" {
+  bad = each(`"a"b"`, `9x`, `tru`, `"a" "b"`, `[1}`, `\q`, `"\q"`, `01`, `{"a" 1}`, "")
+  expect parsed(`"type":"corner","match":"m","minute":9,"note":` + bad) fails error.Error { .. }
+}

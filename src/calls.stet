@@ -1,0 +1,73 @@
+// How each of the provider's two calls has been going, and so how much to ask of it next.
+
+pub type Call = live | events
+
+// The most events that are asked for in one call.
+pub const full_page = 500
+pub type PageSize = Int where 1 <= it <= full_page
+
+// Why a try failed.
+pub type Fault = too_slow | too_large | cut_off | bad_page | status(u16) | no_connection | hung_up
+
+// Whether the page itself is the likely cause, so that a smaller one may do better.
+table Fault.is_of_page(self) -> Bool {
+  :too_slow or :too_large or :cut_off or :bad_page => true
+  :status(_) or :no_connection or :hung_up         => false
+}
+
+// An unbroken run of failed tries. `fault` and `asked` are those of the latest.
+pub data Trouble { since: Moment, tries: Int, fault: Fault, asked: PageSize }
+
+// Any other fault may be the page's doing too, as when a gateway gives up on it. But a provider
+// that's only busy now and then is read fastest in full pages.
+const tries_before_blaming_the_page = 3
+
+// A call is made at least every 35 seconds, so any extra tries fall in an outage's first minute.
+const time_for_extra_tries = 20s
+
+pub type Health {
+  pub readonly page_size: PageSize = full_page,
+  pub readonly trouble: Trouble? = none,
+}
+
+fn Health.note_success(edit self) {
+  // If even one event couldn't be had, that was an outage or a bad event, and not the page's size.
+  @page_size = if @trouble?.asked == 1 { full_page } else { min(@page_size * 2, full_page) }
+  @trouble = none
+}
+
+// Returns whether to try again at once, with a smaller page.
+fn Health.note_failure(edit self, asked: PageSize, fault: Fault, now: Moment) -> Bool {
+  since = @trouble?.since else now
+  tries = (@trouble?.tries else 0) + 1
+  @trouble = Trouble { since, tries, fault, asked }
+  if fault.is_of_page() or tries >= tries_before_blaming_the_page { @page_size = max(asked / 4, 1) }
+  fault.is_of_page() and asked > 1 and now - since < time_for_extra_tries
+}
+
+// It's only kept in memory, and all tasks and cores share it.
+pub locked port Calls = Board { health, note_success, note_failure }
+
+pub type Board { live: Health = Health {}, events: Health = Health {} }
+
+pub fn Board.new() -> Board { Board {} }
+
+pub fn Board.health(self, call: Call) -> Health {
+  if call is :live { @live } else { @events }
+}
+
+pub fn Board.note_success(edit self, call: Call) {
+  edit health = if call is :live { @live } else { @events }
+  health.note_success()
+}
+
+pub fn Board.note_failure(
+  edit self,
+  call: Call,
+  asked: PageSize,
+  fault: Fault,
+  now: Moment,
+) -> Bool {
+  edit health = if call is :live { @live } else { @events }
+  health.note_failure(asked, fault, now)
+}
