@@ -573,3 +573,14 @@ test "after an outage's first minute, smaller pages bring no extra calls" {
       and pause >= if has_gap { 10s } else { 30s }
   })
 }
+
+test "a gap isn't asked for while the check for dropped events has been told to wait" {
+  with_server(() => {
+    Peers.pause("events", 429, until: from_now(90s))
+    wait(35s)
+    Peers.drop_from_live([1])
+    Peers.publish(passes(2))
+    expect catches_up(2, 1m)
+    expect Peers.calls_refused == 1
+  })
+}
