@@ -584,3 +584,30 @@ test "a gap isn't asked for while the check for dropped events has been told to 
     expect Peers.calls_refused == 1
   })
 }
+
+// What the provider does in one stretch of 20 seconds.
+type Stretch = quiet | opens_a_gap | fills_the_gap_live
+type Stretches = List<Stretch> where it.size <= 6
+
+test "however gaps come and go, no call is made while it's been told to wait" (
+  stretches: Stretches,
+) {
+  with_server(() => {
+    Peers.pause("events", 429, until: from_now(1h))
+    var missing = 1
+    for stretch in stretches {
+      match stretch {
+        :quiet => {}
+        :opens_a_gap => Peers.keep_sending(missing + 1, pass(1, "ann"))
+        :fills_the_gap_live => {
+          for seq in missing..missing + 2 { Peers.keep_sending(seq, pass(1, "ann")) }
+          missing += 2
+        }
+      }
+
+      wait(20s)
+    }
+
+    expect Peers.calls_refused <= 1
+  })
+}
