@@ -53,7 +53,7 @@
   and is asked for until it comes.
 - Any other call to the provider that fails is made again within 10 seconds.
 - If the provider refuses a call with Retry-After, that wait comes first, up to a day. It doesn't
-  hold up the other kinds of call, and a restart cuts it short.
+  hold up the other of its two calls, and a restart cuts it short.
 - The provider's minutes are taken as given, so stoppage time counts only as far as they show it.
 - Being sent off ends a player's minutes, as a substitution does.
 - Only a player's first spell counts, so one who goes off and comes back on gains no more minutes.

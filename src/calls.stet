@@ -28,6 +28,7 @@ const time_for_extra_tries = 20s
 pub type Health {
   pub readonly page_size: PageSize = full_page,
   pub readonly trouble: Trouble? = none,
+  pub readonly not_before: MonotonicTime? = none,  // when the provider's latest wait ends
 }
 
 fn Health.note_success(edit self) {
@@ -46,7 +47,7 @@ fn Health.note_failure(edit self, asked: PageSize, fault: Fault, now: Moment) ->
 }
 
 // It's only kept in memory, and all tasks and cores share it.
-pub locked port Calls = Board { health, note_success, note_failure }
+pub locked port Calls = Board { health, note_success, note_failure, put_off }
 
 pub type Board { live: Health = Health {}, events: Health = Health {} }
 
@@ -56,10 +57,11 @@ pub fn Board.health(self, call: Call) -> Health {
   if call is :live { @live } else { @events }
 }
 
-pub fn Board.note_success(edit self, call: Call) {
-  edit health = if call is :live { @live } else { @events }
-  health.note_success()
+fn Board.health_to_edit(self, call: Call) -> edit Health {
+  if call is :live { @live } else { @events }
 }
+
+pub fn Board.note_success(edit self, call: Call) { @health_to_edit(call).note_success() }
 
 pub fn Board.note_failure(
   edit self,
@@ -68,6 +70,10 @@ pub fn Board.note_failure(
   fault: Fault,
   now: Moment,
 ) -> Bool {
-  edit health = if call is :live { @live } else { @events }
-  health.note_failure(asked, fault, now)
+  @health_to_edit(call).note_failure(asked, fault, now)
+}
+
+pub fn Board.put_off(edit self, call: Call, until: MonotonicTime) {
+  edit health = @health_to_edit(call)
+  health.not_before = max(health.not_before else until, until)
 }

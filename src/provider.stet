@@ -39,6 +39,7 @@ pub fn Provider.range(self, from: Seq, to: Seq) -> Delivery {
 // wait, this does so before it fails, so that no caller is back too soon.
 fn Provider.fetch(self, call: Call, wanted: PageSize, path: fn(PageSize) -> Url) -> Delivery {
   loop {
+    heed_wait(call)
     size = min(wanted, Calls.health(call).page_size)
     sent = @api.send(path(size), web.Request {})
     fault = fault_if_unread(sent)
@@ -47,7 +48,8 @@ fn Provider.fetch(self, call: Call, wanted: PageSize, path: fn(PageSize) -> Url)
       tries_again = Calls.note_failure(call, size, fault, Clock.now())
       if e.wait() > 0s {
         Log.line("the provider said to wait {e.wait()}")
-        _ = tasks.sleep(e.wait())
+        Calls.put_off(call, Clock.monotonic() + e.wait())
+        heed_wait(call)
       }
 
       if not tries_again { fail e }
@@ -57,6 +59,15 @@ fn Provider.fetch(self, call: Call, wanted: PageSize, path: fn(PageSize) -> Url)
 
     Calls.note_success(call)
     return Delivery { ..delivery, is_small: size < full_page }
+  }
+}
+
+// Two tasks call /events, and a wait that's given to one is for both.
+fn heed_wait(call: Call) fails error.Error {
+  while Calls.health(call).not_before is some(time) and time > Clock.monotonic() {
+    if tasks.sleep(time - Clock.monotonic()) is not :woke {
+      fail error.other("stopped while waiting to call the provider")
+    }
   }
 }
 
