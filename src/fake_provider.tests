@@ -76,7 +76,11 @@ pub FakeProvider is Peers {
     if @pauses.get(request.route[1]) is some((status, until)) and request.at < until {
       @calls_refused += 1
       seconds = (until - request.at).ms().ceil_div(1000)
-      return FakeResponse { status, headers: [("retry-after", "{seconds}")] }
+      return FakeResponse {
+        status,
+        headers: [("retry-after", "{seconds}")],
+        body: refusal(request),
+      }
     }
 
     var seqs = List<Int>()
@@ -123,6 +127,9 @@ fn FakeProvider.page(self, seqs: [Int], repeats: [Text]) -> FakeResponse {
   events.extend(repeats)
   FakeResponse { status, body: `{"events":[` + events.join(",") + "]}", delay_ms }
 }
+
+// A careless provider repeats the token in its reply.
+fn refusal(request: PeerRequest) -> Text { "bad token {request.header("authorization") else ""}" }
 
 fn size_asked(request: PeerRequest) -> Int {
   if request.route[1] == "live" { return number(request, "limit") }

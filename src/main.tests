@@ -19,6 +19,14 @@ fn catches_up(seq: Int, time: Duration = 2s) -> Bool {
   becomes_true(time, () => applied_through() == seq)
 }
 
+// One field of each entry in the feed's list of failures.
+fn failures(field: Str) -> List<Text> {
+  status = anonymous().get("/feed")
+  List.filled_by(status.int_at("failures.size"), i => status.text_at("failures.{i}.{field}"))
+}
+
+fn failing_calls() -> List<Text> { failures("call") }
+
 // One statistic of the derby's player at `index`.
 fn stat(index: Int, name: Str) -> Int {
   anonymous().get("/matches/derby").int_at("players.{index}.{name}")
@@ -464,9 +472,11 @@ test "an event that spoils its page holds up only those after it, until it's men
     wait(2m)
     expect applied_through() == 5 and stat(0, "passes") == 5
     expect anonymous().get("/feed").json_at("unreadable") == "[]"
+    expect failing_calls() == ["live", "events"]
 
     Peers.mend()
-    expect catches_up(10, 1m) and stat(0, "passes") == 10
+    expect becomes_true(1m, () => applied_through() == 10 and failing_calls().is_empty())
+    expect stat(0, "passes") == 10
   })
 }
 
@@ -609,5 +619,49 @@ test "however gaps come and go, no call is made while it's been told to wait" (
     }
 
     expect Peers.calls_refused <= 1
+  })
+}
+
+test "an outage shows in the feed's status from when it began until it's over" {
+  with_server(() => {
+    set_peer("provider", :status(503))
+    wait(1m)
+    expect failing_calls() == ["live", "events"]
+    since = failures("since")
+    expect since == ["2027-03-01T09:00:00Z", "2027-03-01T09:00:30Z"]
+    wait(3m)
+    expect failing_calls() == ["live", "events"] and failures("since") == since
+    wait(1m)
+
+    Peers.publish(passes(20_000))
+    set_peer("provider", :ok)
+    expect becomes_true(1m, () => applied_through() == 20_000 and failing_calls().is_empty())
+    expect stat(0, "passes") == 20_000
+    expect sizes_asked("live", after: Moment.epoch()).last() == 500
+  })
+}
+
+test "a refusal shows all through its wait, without the token or the provider's reply" {
+  with_server(() => {
+    scenarios.kill()
+    began = from_now(0s)
+    Peers.pause("live", 429, until: began + 1m)
+    start(["FEED_TOKEN=s3cret"])
+    wait(2s)
+    expect consistently(57s, () => failing_calls() == ["live"])
+    expect failures("reason") == ["the provider answered with status 429"]
+    expect not anonymous().get("/feed").contains("s3cret")
+    expect becomes_true(3s, () => failing_calls().is_empty())
+    expect Peers.calls_refused == 1
+  })
+}
+
+test "a page that doesn't fill its gap isn't a failure" {
+  with_server(() => {
+    Peers.withhold(2)
+    Peers.publish(passes(3))
+    wait(5s)
+    expect anonymous().get("/feed").body
+      == `{"applied_through":1,"held":1,"gap":{"from":2,"to":2},"unreadable":[],"failures":[]}`
   })
 }
