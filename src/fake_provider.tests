@@ -12,7 +12,8 @@ pub table Outage | response: FakeResponse {
   error_page     | FakeResponse { body: "<h1>Back soon</h1>" }
 }
 
-pub data Asked { route: Text, size: Int, at: Moment }
+// A call, when it ended for the server, and whether a page could be read from its reply.
+pub data Asked { route: Text, size: Int, at: Moment, ended_at: Moment, is_read: Bool }
 
 pub shared type FakeProvider {
   published: List<Text> = [],  // Event n is at n - 1.
@@ -71,41 +72,52 @@ pub fn FakeProvider.slow_down(edit self, per_event: Duration) { @ms_per_event = 
 
 pub FakeProvider is Peers {
   fn respond(edit self, request: PeerRequest) -> FakeResponse {
-    @asked.push(Asked { route: request.route[1], size: size_asked(request), at: request.at })
-    if @outage is some(outage) { return outage.response }
-    if @pauses.get(request.route[1]) is some((status, until)) and request.at < until {
-      @calls_refused += 1
-      seconds = (until - request.at).ms().ceil_div(1000)
-      return FakeResponse {
-        status,
-        headers: [("retry-after", "{seconds}")],
-        body: refusal(request),
+    response = @answer(request)
+    delay = Duration.from_ms(response.delay_ms)
+    @asked.push(Asked {
+      route: request.route[1],
+      size: size_asked(request),
+      at: request.at,
+      ended_at: request.at + min(delay, 5s),
+      is_read: response.status == 200
+        and delay < 5s
+        and json.try_decode<json.RawJson>(response.body) is not none,
+    })
+
+    response
+  }
+}
+
+fn FakeProvider.answer(edit self, request: PeerRequest) -> FakeResponse {
+  if @outage is some(outage) { return outage.response }
+  if @pauses.get(request.route[1]) is some((status, until)) and request.at < until {
+    @calls_refused += 1
+    seconds = (until - request.at).ms().ceil_div(1000)
+    return FakeResponse { status, headers: [("retry-after", "{seconds}")], body: refusal(request) }
+  }
+
+  var seqs = List<Int>()
+  match request.route {
+    ["GET", "live"] => {
+      for seq in number(request, "after") + 1..=@published.size {
+        if seqs.size == number(request, "limit") { break }
+        if not @dropped.has(seq) { seqs.push(seq) }
       }
+
+      @page(seqs, @repeats)
     }
-
-    var seqs = List<Int>()
-    match request.route {
-      ["GET", "live"] => {
-        for seq in number(request, "after") + 1..=@published.size {
-          if seqs.size == number(request, "limit") { break }
-          if not @dropped.has(seq) { seqs.push(seq) }
-        }
-
-        @page(seqs, @repeats)
+    ["GET", "events"] => {
+      from = number(request, "from")
+      to = number(request, "to")
+      expect 1 <= from <= to < from + 500
+      @ranges_asked.push((from, to))
+      for seq in from..=min(to, @published.size) {
+        if not @withheld.has(seq) { seqs.push(seq) }
       }
-      ["GET", "events"] => {
-        from = number(request, "from")
-        to = number(request, "to")
-        expect 1 <= from <= to < from + 500
-        @ranges_asked.push((from, to))
-        for seq in from..=min(to, @published.size) {
-          if not @withheld.has(seq) { seqs.push(seq) }
-        }
 
-        @page(seqs, [])
-      }
-      else => FakeResponse { status: 404 }
+      @page(seqs, [])
     }
+    else => FakeResponse { status: 404 }
   }
 }
 

@@ -484,6 +484,11 @@ test "an event that spoils its page holds up only those after it, until it's men
 data Treatment { is_dropped: Bool, flaw: Flaw? }
 type Treatments = List<Treatment> where 1 <= it.size <= 8
 
+fn treat(seq: Int, treatment: Treatment) {
+  if treatment.is_dropped { Peers.drop_from_live([seq]) }
+  if treatment.flaw is some(flaw) { Peers.spoil(seq, flaw) }
+}
+
 // At 4 seconds an event, only a page of one arrives in time.
 type SecondsPerEvent = Int where 0 <= it <= 4
 
@@ -493,11 +498,7 @@ test "every event that the provider can send by itself is counted, once all befo
   is_live_feed_down: Bool,
 ) {
   with_server(() => {
-    for index, treatment in treatments {
-      if treatment.is_dropped { Peers.drop_from_live([index + 1]) }
-      if treatment.flaw is some(flaw) { Peers.spoil(index + 1, flaw) }
-    }
-
+    for index, treatment in treatments { treat(index + 1, treatment) }
     if is_live_feed_down { Peers.pause("live", 503, until: from_now(24h)) }
     Peers.slow_down(Duration.from_seconds(seconds))
     Peers.publish(passes(treatments.size))
@@ -542,7 +543,7 @@ test "once an outage is over, one small page shows it, and the rest are full" {
     mended_at = from_now(0s)
     expect catches_up(1100, 16s)
     wait(1m)
-    for route in ["live", "events"] {
+    for route in provider_routes {
       sizes = sizes_asked(route, after: mended_at)
       expect sizes[0] == 1 and sizes[1..].all(size => size == 500)
     }
@@ -663,5 +664,58 @@ test "a page that doesn't fill its gap isn't a failure" {
     wait(5s)
     expect anonymous().get("/feed").body
       == `{"applied_through":1,"held":1,"gap":{"from":2,"to":2},"unreadable":[],"failures":[]}`
+  })
+}
+
+// What the provider does next.
+type Turn = publishes(Treatment) | breaks_down(Outage) | pauses_live | pauses_events | mends
+type Seconds = Int where 1 <= it <= 40
+type Turns = List<(Turn, Seconds)> where it.size <= 6
+
+const provider_routes: List<Text> = ["live", "events"]
+
+// When a route's unbroken run of failures began, going by the provider's own record of its calls.
+fn failing_since(route: Str, now: Moment) -> Moment? {
+  var since: Moment? = none
+  for call in Peers.asked
+      .filter(it => it.route == route and it.ended_at <= now)
+      .sorted_by(it => it.ended_at) {
+    since = if call.is_read { none } else { since else call.ended_at }
+  }
+
+  since
+}
+
+test "whatever the provider does, the status lists just the calls whose latest try failed" (
+  turns: Turns,
+) {
+  with_server(() => {
+    // This keeps the checks from falling at the very moment of a call.
+    wait(250ms)
+    var published = 0
+    for (turn, seconds) in turns {
+      match turn {
+        :publishes(treatment) => {
+          published += 1
+          treat(published, treatment)
+          Peers.publish(passes(1))
+        }
+        :breaks_down(outage) => Peers.break_down(outage)
+        :pauses_live => Peers.pause("live", 429, until: from_now(20s))
+        :pauses_events => Peers.pause("events", 503, until: from_now(50s))
+        :mends => Peers.mend()
+      }
+
+      wait(Duration.from_seconds(seconds))
+      now = from_now(0s)
+      failing = provider_routes.filter(route => failing_since(route, now) is not none)
+      expect failing_calls() == failing
+      expect failures("since")
+        == failing.filter_map(route => failing_since(route, now)).map(it => "{"{it}"[..19]}Z")
+
+      // No reason has the provider's address, or anything from its reply.
+      expect failures("reason")
+        .all(reason => ["127.0", "token", "soon", "\""].all(it => not reason.contains(it)))
+    }
   })
 }
