@@ -32,6 +32,8 @@
    come. None is skipped or given up on because a page failed.
 8. After the first minute of an outage, the live feed and a gap are each asked for at most every
    10 seconds, and dropped events every 30.
+9. While the provider's calls are failing, `GET /feed` says so. It never shows the token, the
+   provider's address or the text of its reply.
 
 ## Other rules that a user would notice
 - If two events arrive with one number, the first is kept, even while it's held past a gap.
@@ -54,6 +56,8 @@
 - Any other call to the provider that fails is made again within 10 seconds.
 - If the provider refuses a call with Retry-After, that wait comes first, up to a day. It doesn't
   hold up the other of its two calls, and a restart cuts it short.
+- A failure's `since` is when the first of its tries ended. A page that was read is a success, even
+  if it's empty, doesn't fill the gap or then can't be saved. A restart empties the list.
 - The provider's minutes are taken as given, so stoppage time counts only as far as they show it.
 - Being sent off ends a player's minutes, as a substitution does.
 - Only a player's first spell counts, so one who goes off and comes back on gains no more minutes.

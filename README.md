@@ -37,13 +37,19 @@ There's no sign-in, so anyone who can reach the server can read everything. No r
 | `GET /matches/ID` | The match's sheet, as above. `revision` is the last event that concerned it, and `elapsed` is its latest minute |
 | `GET /matches/ID/live` | Server-sent events named `changed`, one at once and one at each new revision. A dashboard reads the sheet again at each |
 | `GET /matches` | Up to 200 ids in `matches`. Pass `next` as `?from=` for more |
-| `GET /feed` | The number that it has `applied_through`, how many events are `held` past a gap, that `gap`, and the last 100 `unreadable` events that haven't been retracted |
+| `GET /feed` | The number that it has `applied_through`, how many events are `held` past a gap, that `gap`, the last 100 `unreadable` events that haven't been retracted, and `failures` |
 | `GET /healthz` | 200 while the server is up, even if the provider isn't |
 
+`failures` has an entry for each of the provider's two calls whose latest try failed, `live` before
+`events`. It says when that call's unbroken run of failures began, and what the latest one was:
+
+    {"call":"live","since":"2027-01-07T12:00:05Z","reason":"no response arrived in time"}
+
 ## The provider's API
-Both calls return `{"events": […]}`, in up to 16 MiB and within 5 seconds.
-- `GET /live?after=N&limit=500` has events after number N, and is polled twice a second. It may drop,
-  repeat or reorder them.
+Both calls return `{"events": […]}`, in up to 16 MiB and within 5 seconds. Each asks for up to 500
+events, and for fewer, down to one, while its pages can't be read.
+- `GET /live?after=N&limit=L` has up to L events after number N, and is polled twice a second. It
+  may drop, repeat or reorder them.
 - `GET /events?from=A&to=B` has those numbered A to B, including both, as far as they exist. It's
   called to fill a gap, and every 30 seconds for any events after the last one that arrived.
 

@@ -15,6 +15,19 @@ table Fault.is_of_page(self) -> Bool {
   :status(_) or :no_connection or :hung_up         => false
 }
 
+// Anyone can read this, so it has none of the provider's words.
+pub fn Fault.reason(self) -> Text {
+  match self {
+    :too_slow => "no response arrived in time"
+    :too_large => "the response was too large"
+    :cut_off => "the response was cut off"
+    :bad_page => "the response wasn't a page of events in JSON"
+    :status(status) => "the provider answered with status {status}"
+    :no_connection => "no connection could be made to the provider"
+    :hung_up => "the connection ended with no response"
+  }
+}
+
 // An unbroken run of failed tries. `fault` and `asked` are those of the latest.
 pub data Trouble { since: Moment, tries: Int, fault: Fault, asked: PageSize }
 

@@ -35,7 +35,7 @@ fn stat(index: Int, name: Str) -> Int {
 test "a new server has applied nothing" {
   with_server(() => {
     expect anonymous().get("/feed").body
-      == `{"applied_through":0,"held":0,"gap":null,"unreadable":[]}`
+      == `{"applied_through":0,"held":0,"gap":null,"unreadable":[],"failures":[]}`
   })
 }
 
@@ -114,7 +114,7 @@ test "a gap that the provider can't fill is asked for until it can, even days la
     Peers.withhold(2)
     Peers.publish(passes(4))
     wait(5s)
-    status = `{"applied_through":1,"held":2,"gap":{"from":2,"to":2},"unreadable":[]}`
+    status = `{"applied_through":1,"held":2,"gap":{"from":2,"to":2},"unreadable":[],"failures":[]}`
     expect anonymous().get("/feed").body == status
 
     expect stat(0, "passes") == 1
@@ -717,5 +717,23 @@ test "whatever the provider does, the status lists just the calls whose latest t
       expect failures("reason")
         .all(reason => ["127.0", "token", "soon", "\""].all(it => not reason.contains(it)))
     }
+  })
+}
+
+test "a failure's reason is that of the latest try" {
+  with_server(() => {
+    set_peer("provider", :down)
+    wait(1s)
+    expect failures("reason") == ["no connection could be made to the provider"]
+
+    set_peer("provider", :ok)
+    Peers.break_down(:error_page)
+    wait(5s)
+    expect failures("reason") == ["the response wasn't a page of events in JSON"]
+
+    Peers.break_down(:silent)
+    wait(20s)
+    expect anonymous().get("/feed").json_at("failures")
+      == `[{"call":"live","since":"2027-03-01T09:00:00Z","reason":"no response arrived in time"}]`
   })
 }

@@ -1,9 +1,11 @@
 // What analysts' dashboards can ask for. No route changes anything.
 import error
 import json { Json }
+import time
 import server/http { Anyone, Request, WithSlashes }
 import server/updates
 import server/verbs { Verbs }
+import ./calls { Call, Calls }
 import ./event { MatchId, Seq }
 import ./ledger { Gap }
 import ./sheet { Sheet, sheet_for }
@@ -16,16 +18,36 @@ pub fn add_routes(edit router: http.Router<()>) {
   router.stream("GET /matches/:id*/live", watch_match)
 }
 
-data FeedStatus { applied_through: Int, held: Int, gap: Gap?, unreadable: List<Seq> }
+data Failure { call: Call, since: time.Timestamp, reason: Text }
+
+data FeedStatus {
+  applied_through: Int,
+  held: Int,
+  gap: Gap?,
+  unreadable: List<Seq>,
+  failures: List<Failure>,
+}
+
 FeedStatus is Json { writes_null = true }
 
 fn show_feed(_: Anyone, request: Request) -> FeedStatus {
+  failures = Call.all.filter_map(call => latest_failure(call))
   database.read(request, state => FeedStatus {
     applied_through: state.ledger.applied_through,
     held: state.ledger.held_count(),
     gap: state.ledger.gap(),
     unreadable: state.ledger.unreadable(limit: 100),
+    failures,
   })
+}
+
+fn latest_failure(call: Call) -> Failure? {
+  trouble = try Calls.health(call).trouble
+  Failure {
+    call,
+    since: time.Timestamp.of(trouble.since.round_down(1s)),
+    reason: trouble.fault.reason(),
+  }
 }
 
 const matches_per_page = 200
