@@ -737,3 +737,15 @@ test "a failure's reason is that of the latest try" {
       == `[{"call":"live","since":"2027-03-01T09:00:00Z","reason":"no response arrived in time"}]`
   })
 }
+
+test "an empty assist or substitute means none, but an empty scorer is unreadable" {
+  with_server(() => {
+    Peers.publish([goal(9, "bo", ""), substitution(60, off: "bo", on: ""), goal(70, "", "al")])
+    expect catches_up(3)
+    expect anonymous().get("/matches/derby").body
+      == `{"match":"derby","revision":2,"elapsed":60,"players":[`
+        + `{"player":"bo","goals":1,"assists":0,"shots":0,"passes":0,"minutes":60}]}`
+
+    expect anonymous().get("/feed").json_at("unreadable") == "[3]"
+  })
+}
