@@ -68,6 +68,13 @@ test "in any event, a field that's null reads as if it were left out" {
   expect parsed("{others},\"{name}\":null") == parsed(others)
 }
 
+// So an optional id is none, and an event that needs the id is unreadable.
+test "in any event, an id that's empty reads as if it were left out" {
+  name = each("match", "player", "scorer", "assist", "off", "on")
+  others = fields_without(any_kind(), name)
+  expect parsed("{others},\"{name}\":\"\"") == parsed(others)
+}
+
 test "an event that makes no sense keeps its number" {
   fields = each(
     `"type":"goal","match":"m","minute":9`,
