@@ -6,7 +6,9 @@ import tasks
 import web
 import ./calls { Call, Calls, Fault, PageSize, full_page }
 import ./counts { players_in }
-import ./event { Action, Event, Foul, MatchId, Minute, Play, PlayerId, Seq }
+import ./event {
+  Action, Event, Foul, Goal, MatchId, Minute, Play, PlayerId, Seq, Substitution, max_id_size,
+}
 
 pub data Delivery {
   events: Map<Seq, Event>,
@@ -95,6 +97,11 @@ data Retraction is Json { retracts: Seq }
 data Setting { match_id: MatchId, minute: Minute }
 Setting is Json { match_id as "match" }
 data FoulFields is Json { player: PlayerId, sent_off: Bool? }
+data GoalFields is Json { scorer: PlayerId, assist: IdOrEmpty? }
+data SubstitutionFields is Json { off: PlayerId, on: IdOrEmpty? }
+
+// An empty one means nobody, as null does.
+type IdOrEmpty = Text where it.size <= max_id_size
 
 // If a page has a number twice, the first is kept.
 fn parse_page(body: [u8]) -> Delivery fails error.Error {
@@ -152,7 +159,15 @@ fn parse_event(seq: Seq, raw: RawJson) -> Event {
 
 fn parse_action(kind: Str, raw: RawJson) -> Action {
   match kind {
-    "pass" | "shot" | "goal" | "substitution" | "lineup" => raw.decode<Action>()
+    "pass" | "shot" | "lineup" => raw.decode<Action>()
+    "goal" => {
+      GoalFields { scorer, assist } = raw.decode<GoalFields>()
+      :goal(Goal { scorer, assist: PlayerId.of(assist else "") })
+    }
+    "substitution" => {
+      SubstitutionFields { off, on } = raw.decode<SubstitutionFields>()
+      :substitution(Substitution { off, on: PlayerId.of(on else "") })
+    }
     "foul" => {
       FoulFields { player, sent_off } = raw.decode<FoulFields>()
       :foul(Foul { player, sent_off: sent_off else false })

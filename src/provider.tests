@@ -1,4 +1,4 @@
-import ./event { Foul, Goal, Solo, Substitution }
+import ./event { Solo }
 
 // Parses a page that has just event 5, with these fields.
 fn parsed(fields: Str) -> Event? {
@@ -73,6 +73,13 @@ test "in any event, an id that's empty reads as if it were left out" {
   name = each("match", "player", "scorer", "assist", "off", "on")
   others = fields_without(any_kind(), name)
   expect parsed("{others},\"{name}\":\"\"") == parsed(others)
+}
+
+test "an optional id that's too long spoils its event, and isn't taken for none" {
+  (kind, name) = each(("goal", "assist"), ("substitution", "on"))
+  others = fields_without(kind, name)
+  expect parsed("{others},\"{name}\":\"{"a".repeat(200)}\"") is some(:play(_))
+  expect parsed("{others},\"{name}\":\"{"a".repeat(201)}\"") == Event.unreadable
 }
 
 test "an event that makes no sense keeps its number" {
