@@ -749,3 +749,19 @@ test "an empty assist or substitute means none, but an empty scorer is unreadabl
     expect anonymous().get("/feed").json_at("unreadable") == "[3]"
   })
 }
+
+fn pass_in(match_id: Str) -> Text { play("pass", 1, match_id).put("player", "al").finish() }
+
+fn sheet_status(match_id: Str) -> Int {
+  anonymous().get("/matches/{match_id.percent_encode()}").status()
+}
+
+test "an event is unreadable if its match's id couldn't be asked for" {
+  with_server(() => {
+    Peers.publish(["..", "a/./b", "a\nb", "a..b", "2026/27/1"].map(id => pass_in(id)))
+    expect catches_up(5)
+    expect anonymous().get("/feed").json_at("unreadable") == "[3,2,1]"
+    expect anonymous().get("/matches").json_at("matches") == `["2026/27/1","a..b"]`
+    expect sheet_status("2026/27/1") == 200 and sheet_status("a..b") == 200
+  })
+}
