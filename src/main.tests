@@ -1,4 +1,5 @@
 // These tests run the real server on a simulated network, disk and clock.
+import json
 import server/scenarios {
   OpenStream, Peers, Reply, anonymous, becomes_true, checkpoint, consistently, peer_address,
   power_loss, set_disk_fault, set_peer, start, wait,
@@ -763,5 +764,23 @@ test "an event is unreadable if its match's id couldn't be asked for" {
     expect anonymous().get("/feed").json_at("unreadable") == "[3,2,1]"
     expect anonymous().get("/matches").json_at("matches") == `["2026/27/1","a..b"]`
     expect sheet_status("2026/27/1") == 200 and sheet_status("a..b") == 200
+  })
+}
+
+// What a path might make something of.
+const id_pieces: List<Text> = [".", "..", "/", `\`, ";", "%2e", " ", "a", "\n", "\u{7f}"]
+
+test "a match is listed and can be fetched, unless the routes would refuse its id" {
+  with_server(() => {
+    first = each(id_pieces)
+    ends = id_pieces.flat_map(second => id_pieces.map(third => second + third))
+    var ids = (id_pieces + ends).map(end => first + end)
+    ids.push(first)
+    Peers.publish(ids.map(id => pass_in(id)))
+    expect catches_up(ids.size)
+    listed = json.decode<List<Text>>(anonymous().get("/matches").json_at("matches"))
+    for id in ids {
+      expect (id, sheet_status(id)) == (id, if listed.has(id) { 200 } else { 400 })
+    }
   })
 }
