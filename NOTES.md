@@ -65,8 +65,10 @@
   earlier minute names them, and otherwise has played none.
 - An event still counts if it's timed after its player went off.
 - A player leaves the sheet once every event that names them is retracted. A match stays listed.
-- A match can't be fetched if its id has a control character, or a `.` or `..` as a path segment.
-  It's still counted and listed.
+- An event is unreadable if its match's id has a control character, or is or has a `.` or `..` path
+  segment. A `\` or a `;` ends a segment as a `/` does, since the routes refuse `a\..` and `a;.`.
+- A saved event stays as it was read. So data from an earlier version may list a match that can't
+  be fetched, or have an event that's unreadable for an empty `assist` or `on`.
 - A match with no applied event is 404, but its stream can be opened ahead of kick-off.
 - Changes that come close together may reach a dashboard as one event.
 - One address may have 100 streams open, and a further one gets 429.

@@ -55,7 +55,8 @@ events, and for fewer, down to one, while its pages can't be read.
 
 Every event has a `seq` and a `type`. All but a retraction have a `match` and a whole `minute`. The
 ids of matches and players are texts of 1 to 200 bytes. An optional field may be null, and so may an
-empty list of events. An empty `assist` or `on` means none, as null does.
+empty list of events. An empty `assist` or `on` means none, as null does. A match's id can't have a
+control character, or a `.` or `..` path segment.
 
 | `type` | Other fields |
 |-|-|

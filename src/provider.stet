@@ -154,6 +154,10 @@ fn parse_event(seq: Seq, raw: RawJson) -> Event {
     fail error.other("it has an id that isn't valid Unicode")
   }
 
+  if not fits_in_path(match_id) {
+    fail error.other("its match's id has a control character, or a . or .. segment")
+  }
+
   :play(Play { match_id, minute, action })
 }
 
@@ -178,3 +182,12 @@ fn parse_action(kind: Str, raw: RawJson) -> Action {
 
 // Whatever isn't Unicode is read as this one character, so two such ids could be taken for one.
 fn is_garbled(id: Str) -> Bool { id.contains("\u{fffd}") }
+
+// To the routes, each of these ends a segment of a path.
+const segment_ends = ascii_set(`/\;`)
+
+// Whether the routes would take a request for this match. MatchId doesn't require that, since
+// events that were saved earlier may have any id.
+fn fits_in_path(id: Str) -> Bool {
+  not id.has_controls() and not id.split_in(segment_ends).any(it => it is "." | "..")
+}

@@ -134,6 +134,12 @@ test "an id that isn't Unicode spoils its event, and not its page" {
   expect events.values() == [:unreadable, :retraction(1)]
 }
 
+test "a control character spoils a match's id, and not a player's" {
+  id = json.quote("a" + each("\u{0}", "\t", "\u{1f}", "\u{7f}", "\u{85}"))
+  expect parsed(`"type":"corner","minute":9,"match":` + id) == Event.unreadable
+  expect parsed(`"type":"pass","minute":9,"match":"m","player":` + id) is some(:play(_))
+}
+
 test "an id may have any letters" {
   expect reads_as(`"type":"pass","player":"Müller"`, :pass(Solo { player: "Müller" }))
 }
