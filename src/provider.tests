@@ -172,3 +172,11 @@ test "a syntax error in one event refuses its page, so that the event is asked f
   bad = each(`"a"b"`, `9x`, `tru`, `"a" "b"`, `[1}`, `\q`, `"\q"`, `01`, `{"a" 1}`, "")
   expect parsed(`"type":"corner","match":"m","minute":9,"note":` + bad) fails error.Error { .. }
 }
+
+test "each way that a call can end has its own fault, and an error status comes first" {
+  expect fault_if_unread(:timed_out) == :too_slow
+  expect fault_if_unread(:truncated(200, each(:timed_out, :stalled))) == :too_slow
+  expect fault_if_unread(:truncated(200, :ended_early)) == :cut_off
+  expect fault_if_unread(:truncated(503, :ended_early)) == :status(503)
+  expect fault_if_unread(:not_sent(:timed_out)) == :no_connection
+}

@@ -185,6 +185,14 @@ def check_many_returns():
     assert [line["minutes"] for line in get("/matches/rolling")["players"]] == [60] * len(players)
 
 
+def check_bulky_backlog():
+    """A full page of these is over the limit, so they have to be read in smaller ones."""
+    bulky = {"type": "pass", "match": "bulky", "minute": 1, "player": "p1", "note": "x" * 40_000}
+    feed.extend([{**bulky, "seq": len(feed) + n} for n in range(1, 1_201)])
+    wait_until_applied(len(feed))
+    assert get("/matches/bulky")["players"][0]["passes"] == 1_200
+
+
 def check_largest_page():
     """One page has as many events as fit, last first, and each is by another player."""
     page, size = [], 100
@@ -214,6 +222,7 @@ def main():
         check_dashboards()
         check_sheets()
         check_many_returns()
+        check_bulky_backlog()
         check_largest_page()
         server.terminate()
         assert server.wait(30) == 0, "the server didn't stop cleanly"
