@@ -45,6 +45,11 @@ pub type Health {
 }
 
 fn Health.note_success(edit self) {
+  claim @trouble is none
+
+  // Pages that work don't stay small.
+  claim @page_size == 500 or @page_size >= 2 * old @page_size
+
   // If even one event couldn't be had, that was an outage or a bad event, and not the page's size.
   @page_size = if @trouble?.asked == 1 { full_page } else { min(@page_size * 2, full_page) }
   @trouble = none
@@ -52,6 +57,17 @@ fn Health.note_success(edit self) {
 
 // Returns whether to try again at once, with a smaller page.
 fn Health.note_failure(edit self, asked: PageSize, fault: Fault, now: Moment) -> Bool {
+  claim @trouble?.fault == fault and @trouble?.since == ((old self).trouble?.since else now)
+  claim @trouble?.tries == ((old self).trouble?.tries else 0) + 1
+
+  // However a call keeps failing, it isn't left asking for the same page.
+  claim if @trouble is some(trouble) and trouble.tries >= 3 {
+    @page_size < asked or @page_size == 1
+  }
+
+  // An extra try is always for less, so there are only a few.
+  claim if result { @page_size < asked }
+
   since = @trouble?.since else now
   tries = (@trouble?.tries else 0) + 1
   @trouble = Trouble { since, tries, fault, asked }
