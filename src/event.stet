@@ -7,9 +7,8 @@ pub const max_seq = (1 << 53) - 1
 // An event's place in the feed. All matches share one sequence.
 pub type Seq = Int where 1 <= it <= max_seq
 
-pub const max_id_size = 200
-pub type MatchId = Text where 1 <= it.size <= max_id_size
-pub type PlayerId = Text where 1 <= it.size <= max_id_size
+pub type MatchId = Text where 1 <= it.size <= 200
+pub type PlayerId = Text where 1 <= it.size <= 200
 
 // Whole minutes on the match's clock.
 pub type Minute = Int where it >= 0

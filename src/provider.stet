@@ -6,9 +6,7 @@ import tasks
 import web
 import ./calls { Call, Calls, Fault, PageSize, full_page }
 import ./counts { players_in }
-import ./event {
-  Action, Event, Foul, Goal, MatchId, Minute, Play, PlayerId, Seq, Substitution, max_id_size,
-}
+import ./event { Action, Event, Foul, Goal, MatchId, Minute, Play, PlayerId, Seq, Substitution }
 
 pub data Delivery {
   events: Map<Seq, Event>,
@@ -101,7 +99,7 @@ data GoalFields is Json { scorer: PlayerId, assist: IdOrEmpty? }
 data SubstitutionFields is Json { off: PlayerId, on: IdOrEmpty? }
 
 // An empty one means nobody, as null does.
-type IdOrEmpty = Text where it.size <= max_id_size
+type IdOrEmpty = Text where it.is_empty() or PlayerId.of(it) is not none, "is too long"
 
 // If a page has a number twice, the first is kept.
 fn parse_page(body: [u8]) -> Delivery fails error.Error {
