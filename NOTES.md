@@ -1,25 +1,7 @@
 # Notes
 
 ## Open questions about the spec
-- **What is the provider's API?** The spec gives none, so README.md sets one out. Only
-  src/provider.stet knows it.
-- **Does each match have its own sequence?** We take it that the whole feed has one, which starts
-  at 1. So a gap holds up every match, for as long as the provider can't fill it.
-- **Can a retraction be retracted?** We take it that it can't: the first event stays retracted, and
-  the provider sends it again under a new number if it was right after all.
-- **Is a goal also a shot?** We count only shot events, so a provider that means both sends both.
-- **Who started the match?** None of the spec's events says. We take it that a player started
-  unless a substitution brought them on, even if a lineup lists them. So a substitute has minutes
-  from kick-off while their substitution is retracted, and so has one who's sent off from the bench.
-  If the provider always sends lineups, those could decide it.
-- **Should a later copy replace an event that couldn't be read?** We keep the first and don't ask
-  again, so it's lost until the provider sends it under a new number. If it was a retraction, its
-  target stays counted. The alternative is to treat it as a gap, which would hold up every match.
-- **Can the provider give an event the wrong number?** We take it that it can't. One that's numbered
-  too high is held, and takes the place of the real event with that number. Until then it shows as
-  a gap, and real gaps take up to 10 seconds to fill. Trusting only `/events` past a gap would avoid
-  that, at the cost of more calls.
-- **Who may read the statistics?** The spec has no sign-in, so anyone who can reach the server may.
+None.
 
 ## Rules that must always hold
 1. Every statistic is what a fresh count of the match's unretracted events gives.
@@ -36,7 +18,19 @@
    provider's address or the text of its reply.
 
 ## Other rules that a user would notice
-- If two events arrive with one number, the first is kept, even while it's held past a gap.
+- The provider's API is as in README.md. The whole feed has one sequence, which starts at 1, so a
+  gap holds up every match.
+- The provider's numbers are trusted. An event that's numbered too high is held, and takes the place
+  of the real one. Until then it shows as a gap, and real gaps take up to 10 seconds to fill.
+- If two events arrive with one number, the first is kept, even if it's unreadable or held past a
+  gap. So an unreadable event isn't asked for again.
+- A retraction is final. Retracting it restores nothing, so the provider sends the event again under
+  a new number if it was right after all.
+- A goal isn't also a shot, so a provider that means both sends both.
+- A player started unless a substitution brought them on, even if a lineup lists them. So a
+  substitute has minutes from kick-off while their substitution is retracted, and so has one who's
+  sent off from the bench.
+- There's no sign-in, so anyone who can reach the server may read the statistics.
 - An event that has a number but makes no sense, such as a goal with no scorer or a retraction of a
   later event, counts for nothing and holds nothing up. It's logged once, and listed by `GET /feed`
   until the provider retracts it. One with no usable number is skipped, and the first such on
@@ -53,7 +47,7 @@
   straight back to 500.
 - An event that can't be had even alone is missing, and not unreadable. It holds up every match,
   and is asked for until it comes.
-- Any other call to the provider that fails is made again within 10 seconds.
+- A call to the live feed or for a gap that fails is made again within 10 seconds.
 - If the provider refuses a call with Retry-After, that wait comes first, up to a day. It doesn't
   hold up the other of its two calls, and a restart cuts it short.
 - A failure's `since` is when the first of its tries ended. A page that was read is a success, even

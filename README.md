@@ -69,8 +69,8 @@ control character, or a `.` or `..` path segment.
 | Any other, such as `full_time` | None. It only moves the match's clock |
 
 ## What's proved, and what's tested
-The proofs run from the events as they were saved to a sheet before it's written as JSON. They
-start from an empty store and cover every change to it, and take Stet's store at its word.
+The proofs about statistics run from the events as they were saved to a sheet before it's written as
+JSON. They start from an empty store and cover every change to it, and take Stet's store at its word.
 
 Proved:
 - The goals, assists, shots and passes on a sheet equal a fresh count of the match's applied,
@@ -88,6 +88,10 @@ Proved:
   then in the queue is checked at every save, and what it does is only tested.
 - A match's revision rises whenever its sheet changes. Telling dashboards of that is only tested.
 - No route writes.
+- From the third failure in a row that's noted for a call, each one leaves its page smaller than was
+  just asked for, down to one event. A success at least doubles it, up to 500. A run of failures
+  keeps the time that it began, until a success ends it. That each try is noted, and that the next
+  asks for that size, is only tested.
 
 Checked at every save, which is refused otherwise:
 - A catch-up job is queued while any event is held.
@@ -99,6 +103,11 @@ Only tested:
   model that plays the match through.
 - That gaps are asked for until they're filled, through outages, crashes and disk faults, and that
   events dropped from the end of the live feed are found.
+- That every event that the provider can send by itself is counted in the end, and none is skipped
+  for a page that failed. Generated providers are slow, drop events and spoil pages.
+- That pages are full again after an outage, which brings no extra calls after its first minute.
+- That `failures` agrees with the provider's own record of its calls, and has none of its words.
+- That a match that's listed can be fetched, for 1,110 ids made of dots, slashes and the like.
 - That the provider's Retry-After is heeded, and that a repeated bad event doesn't flood the log.
 - That an open dashboard is told of each new revision, and so ends up showing a fresh count.
 - The list of matches, and the feed's count of held events and list of unreadable ones.
