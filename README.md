@@ -70,7 +70,8 @@ control character, or a `.` or `..` path segment.
 
 ## What's proved, and what's tested
 The proofs about statistics run from the events as they were saved to a sheet before it's written as
-JSON. They start from an empty store and cover every change to it, and take Stet's store at its word.
+JSON. They start from an empty store and cover every change to it, and take Stet's store at its
+word.
 
 Proved:
 - The goals, assists, shots and passes on a sheet equal a fresh count of the match's applied,
@@ -90,8 +91,8 @@ Proved:
 - No route writes.
 - From the third failure in a row that's noted for a call, each one leaves its page smaller than was
   just asked for, down to one event. A success at least doubles it, up to 500. A run of failures
-  keeps the time that it began, until a success ends it. That each try is noted, and that the next
-  asks for that size, is only tested.
+  keeps the time that it began, until a success ends it. That each try is noted for its own call,
+  and that the next asks for that size, is only tested.
 
 Checked at every save, which is refused otherwise:
 - A catch-up job is queued while any event is held.
