@@ -16,6 +16,11 @@ None.
    10 seconds, and dropped events every 30.
 9. While the provider's calls are failing, `GET /feed` says so. It never shows the token, the
    provider's address or the text of its reply.
+10. History never changes: once a request with `at` is answered 200, it gets that answer for good,
+    whatever arrives later, and after a restart.
+11. A sheet at N is what a fresh count of events 1 to N gives, by all of the other rules.
+12. Making the listed changes to the sheets at `since` gives exactly the players and `elapsed` of
+    those at `at`.
 
 ## Other rules that a user would notice
 - The provider's API is as in README.md. The whole feed has one sequence, which starts at 1, so a
@@ -66,3 +71,11 @@ None.
 - A match with no applied event is 404, but its stream can be opened ahead of kick-off.
 - Changes that come close together may reach a dashboard as one event.
 - One address may have 100 streams open, and a further one gets 429.
+- A point in the feed is written in digits alone, so an empty one, `+5` or `5.0` is 400. One with
+  too many digits for any event is still a whole number, so it's 409.
+- A sheet has no `since`, and ignores one, as it does any unknown parameter.
+- An empty `player` names nobody, so it gets an empty list.
+- A `from` that isn't one of that list's own `next` values gets the first page, as in `GET /matches`.
+- An event's `retracted_by` is the first retraction of it, since a later one takes nothing out.
+- A type that only moves the clock shows as `other` if its name is empty, is over 200 bytes or isn't
+  valid Unicode. So does one that a version without history saved, even if it was still held.
