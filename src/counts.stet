@@ -17,7 +17,7 @@ pub fn players_in(action: Action) -> (PlayerId?, PlayerId?) {
     :foul(foul) => (foul.player, none)
     :goal(goal) => pair(goal.scorer, goal.assist)
     :substitution(change) => pair(change.off, change.on)
-    :other => (none, none)
+    :marker(_) | :other => (none, none)
   }
 }
 
@@ -35,6 +35,6 @@ pub fn Counts.add(edit self, action: Action, player: PlayerId, step: Int) {
       if goal.scorer == player { @goals += step }
       if goal.assist == player { @assists += step }
     }
-    :foul(_) | :substitution(_) | :lineup(_) | :other => {}
+    :foul(_) | :substitution(_) | :lineup(_) | :marker(_) | :other => {}
   }
 }

@@ -15,7 +15,7 @@ fn Happening.json(self) -> Text {
       kind = if deed is :red_card { "foul" } else { deed.name }
       event = play(kind, minute, fixture.name)
       whole = match deed {
-        :pass | :shot | :foul | :lineup | :other => event.put("player", first.name)
+        :pass | :shot | :foul | :lineup | :corner | :other => event.put("player", first.name)
         :red_card => event.put("player", first.name).put("sent_off", true)
         :goal => event.put("scorer", first.name).put("assist", second?.name)
         :substitution => event.put("off", first.name).put("on", second?.name)

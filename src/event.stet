@@ -9,6 +9,7 @@ pub type Seq = Int where 1 <= it <= max_seq
 
 pub type MatchId = Text where 1 <= it.size <= 200
 pub type PlayerId = Text where 1 <= it.size <= 200
+pub type TypeName = Text where 1 <= it.size <= 200
 
 // Whole minutes on the match's clock.
 pub type Minute = Int where it >= 0
@@ -27,8 +28,9 @@ pub type Action =
   | goal(Goal)
   | foul(Foul)
   | substitution(Substitution)
-  | lineup(Solo)  // This names a starter, who might otherwise appear in no event.
-  | other         // A corner or the final whistle, say. It only shows how far the match has run.
+  | lineup(Solo)    // This names a starter, who might otherwise appear in no event.
+  | marker(Marker)  // A corner or the final whistle, say. It only shows how far the match has run.
+  | other           // A marker whose name is no use, or that was saved before names were kept.
 
 pub Action is Json { tag = :member("type") }
 
@@ -36,3 +38,4 @@ pub data Solo { player: PlayerId }
 pub data Goal { scorer: PlayerId, assist: PlayerId? = none }
 pub data Foul { player: PlayerId, sent_off: Bool = false }
 pub data Substitution { off: PlayerId, on: PlayerId? = none }
+pub data Marker { name: TypeName }

@@ -1,6 +1,6 @@
 // Compares the sheets with a fresh count that's written from the spec, and calls none of the code.
 import maps
-import ./event { Action, Event, Foul, Goal, Play, Solo, Substitution }
+import ./event { Action, Event, Foul, Goal, Marker, Play, Solo, Substitution }
 import ./ledger { Ledger }
 import ./sheet { Line, Sheet, sheet_for }
 
@@ -10,7 +10,7 @@ pub type Player = al | bo | cy
 pub type Number = Int where 1 <= it <= 30
 pub type Time = Int where 0 <= it <= 9
 
-pub type Deed = pass | shot | goal | foul | red_card | substitution | lineup | other
+pub type Deed = pass | shot | goal | foul | red_card | substitution | lineup | corner | other
 pub type Happening = play(Fixture, Time, Deed, Player, Player?) | retraction(Number) | unreadable
 
 // An event arrives with the first number that's missing, or with any, which may be a repeat.
@@ -35,6 +35,7 @@ fn Deed.action(self, player: Str, other: Str?) -> Action {
     :red_card => :foul(Foul { player, sent_off: true })
     :substitution => :substitution(Substitution { off: player, on: other })
     :lineup => :lineup(Solo { player })
+    :corner => :marker(Marker { name: "corner" })
     :other => :other
   }
 }
@@ -64,7 +65,7 @@ pub fn unretracted(arrived: Map<Int, Happening>, fixture: Fixture) -> Map<Int, F
 }
 
 fn Fact.names(self, player: Player) -> Bool {
-  (@deed is not :other and @first == player)
+  (@deed is not :corner | :other and @first == player)
     or (@deed is :goal | :substitution and @second == player)
 }
 

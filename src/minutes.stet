@@ -6,7 +6,7 @@ pub fn player_leaving(action: Action) -> PlayerId? {
   match action {
     :substitution(change) => change.off
     :foul(foul) => if foul.sent_off { foul.player } else { none }
-    :pass(_) | :shot(_) | :goal(_) | :lineup(_) | :other => none
+    :pass(_) | :shot(_) | :goal(_) | :lineup(_) | :marker(_) | :other => none
   }
 }
 

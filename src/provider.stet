@@ -6,7 +6,9 @@ import tasks
 import web
 import ./calls { Call, Calls, Fault, PageSize, full_page }
 import ./counts { players_in }
-import ./event { Action, Event, Foul, Goal, MatchId, Minute, Play, PlayerId, Seq, Substitution }
+import ./event {
+  Action, Event, Foul, Goal, Marker, MatchId, Minute, Play, PlayerId, Seq, Substitution, TypeName,
+}
 
 pub data Delivery {
   events: Map<Seq, Event>,
@@ -174,7 +176,13 @@ fn parse_action(kind: Str, raw: RawJson) -> Action {
       FoulFields { player, sent_off } = raw.decode<FoulFields>()
       :foul(Foul { player, sent_off: sent_off else false })
     }
-    else => :other
+    else => {
+      if TypeName.of(kind) is some(name) and not is_garbled(name) {
+        :marker(Marker { name })
+      } else {
+        :other
+      }
+    }
   }
 }
 

@@ -31,8 +31,18 @@ test "each kind of event is read" {
     on: "b",
   }))
 
-  expect reads_as(`"type":"corner","player":"ann"`, :other)
+  expect reads_as(`"type":"corner","player":"ann"`, :marker(Marker { name: "corner" }))
   expect parsed(`"type":"retraction","retracts":4`) == Event.retraction(4)
+}
+
+test "a type that only moves the clock keeps its name if that would do as a player's id" {
+  name = each("full_time", "marker", "Goal", "Anstoß", "a\nb", "x".repeat(200))
+  expect reads_as(`"type":` + json.quote(name), :marker(Marker { name }))
+}
+
+test "a type whose name wouldn't do as a player's id still moves the clock" {
+  name = each("", "x".repeat(201), "ß".repeat(101), "a\u{fffd}", `a\ud800`)
+  expect reads_as("\"type\":\"{name}\"", :other)
 }
 
 test "a foul whose sent_off is null is an ordinary foul" {

@@ -82,7 +82,7 @@ pub spec fn names(action: Action, player: PlayerId) -> Bool {
     :goal(goal) => goal.scorer == player or goal.assist == player
     :foul(foul) => foul.player == player
     :substitution(change) => change.off == player or change.on == player
-    :other => false
+    :marker(_) | :other => false
   }
 }
 
