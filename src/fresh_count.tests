@@ -14,9 +14,9 @@ pub type Deed = pass | shot | goal | foul | red_card | substitution | lineup | c
 pub type Happening = play(Fixture, Time, Deed, Player, Player?) | retraction(Number) | unreadable
 
 // An event arrives with the first number that's missing, or with any, which may be a repeat.
-type Arrival = in_turn(Happening) | numbered(Number, Happening)
+pub type Arrival = in_turn(Happening) | numbered(Number, Happening)
 
-fn Happening.event(self) -> Event {
+pub fn Happening.event(self) -> Event {
   match self {
     :play(fixture, minute, deed, first, second) => {
       :play(Play { match_id: fixture.name, minute, action: deed.action(first.name, second?.name) })
@@ -42,10 +42,17 @@ fn Deed.action(self, player: Str, other: Str?) -> Action {
 
 pub data Fact { minute: Int, deed: Deed, first: Player, second: Player? }
 
-fn first_missing(arrived: Map<Int, Happening>) -> Int {
+pub fn first_missing(arrived: Map<Int, Happening>) -> Int {
   var seq = 1
   while arrived.has(seq) { seq += 1 }
   seq
+}
+
+pub fn Arrival.after(self, arrived: Map<Int, Happening>) -> (Int, Happening) {
+  match self {
+    :in_turn(it) => (first_missing(arrived), it)
+    :numbered(number, it) => (Int(number), it)
+  }
 }
 
 // Returns a match's plays that come before the first gap, and that nothing before it retracts.
@@ -108,11 +115,7 @@ pub fn expect_fresh_count(sheet: Sheet, facts: Map<Int, Fact>) {
 test "however events arrive, each sheet is a fresh count" (arrivals: List<Arrival>) {
   var ledger = Ledger.new(), arrived = Map<Int, Happening>()
   for arrival in arrivals {
-    (seq, happening) = match arrival {
-      :in_turn(it) => (first_missing(arrived), it)
-      :numbered(number, it) => (Int(number), it)
-    }
-
+    (seq, happening) = arrival.after(arrived)
     earlier = Fixture.all.map(fixture => sheet_for(ledger, fixture.name))
     if not arrived.has(seq) { arrived[seq] = happening }
     ledger.receive(seq, happening.event())

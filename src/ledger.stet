@@ -17,8 +17,17 @@ pub type Status =
 
 pub data Entry { event: Event, status: Status }
 
-// These only have events that are applied and not retracted.
+// Returns the retraction that had taken this event out by a point in the feed, if any had.
+pub fn Entry.retracted_by(self, at: Position) -> Seq? {
+  if @status is :retracted(by) and by <= at { by } else { none }
+}
+
 pub data EntryIndexes {
+  // These have the plays that were ever applied, for history.
+  plays: store.Index<MatchId>,
+  retractions: store.Index<(MatchId, Seq)>,  // by the retraction that took each one out
+
+  // These only have events that are applied and not retracted.
   unreadable: store.Index<Seq>,
   clock: store.Index<(MatchId, Minute)>,
   named: store.Index<(MatchId, PlayerId)>,
@@ -27,6 +36,11 @@ pub data EntryIndexes {
 
 pub EntryIndexes is store.Indexes<Seq, Entry> {
   fn add_keys(edit self, seq: Seq, entry: Entry) {
+    if entry.event is :play(play) and entry.status is not :held {
+      @plays.add(play.match_id)
+      if entry.status is :retracted(by) { @retractions.add((play.match_id, by)) }
+    }
+
     if entry.status is not :applied { return }
     if entry.event is :unreadable { @unreadable.add(seq) }
     :play(play) = entry.event else return
@@ -139,6 +153,21 @@ fn Ledger.count_for(edit self, play: Play, player: PlayerId, step: Int) {
 
 // Returns the number of the last applied event that concerned the match, or 0 if none has.
 pub fn Ledger.revision(self, match_id: MatchId) -> Position { @revisions.get(match_id) else 0 }
+
+// Returns what the match's revision was once event `at` had been applied.
+pub fn Ledger.revision_at(self, match_id: MatchId, at: Position) -> Position {
+  plays = @entries.all_with_key(it => it.plays, match_id).through(at)
+  retracted = @entries.all_by(it => it.retractions).under(match_id).through((match_id, at))
+  last_play = plays.reversed().limit(1).keys().first()
+  last_retraction = retracted.reversed().limit(1).values().first()?.retracted_by(at)
+  max(last_play else 0, last_retraction else 0)
+}
+
+// Returns the match's plays that counted once event `at` had been applied.
+pub fn Ledger.plays_at(self, match_id: MatchId, at: Position) -> List<Play> {
+  applied = @entries.all_with_key(it => it.plays, match_id).through(at).values()
+  applied.filter(it => it.retracted_by(at) is none).map(it => it.indexed_play())
+}
 
 pub fn Ledger.held_count(self) -> Int { @entries.size() - @applied_through }
 

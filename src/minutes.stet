@@ -32,8 +32,25 @@ pub fn spell_end(moves: [Play], player: PlayerId, elapsed: Minute) -> Minute {
   end
 }
 
+// Returns when the spell that ends at `end` began. `is_named_earlier` says whether any play before
+// that minute names the player.
+pub fn spell_start(
+  moves: [Play],
+  player: PlayerId,
+  end: Minute,
+  is_named_earlier: fn() -> Bool,
+) -> Minute {
+  came_on = came_on_at(moves, player, end)
+
+  // One who goes off and comes on in the same minute may have done either first. The events'
+  // numbers can't tell, since a corrected one comes last, but an earlier play shows a starter.
+  goes_off = moves.any(move => player_leaving(move.action) == player and move.minute == end)
+  came_back = goes_off and came_on == end and is_named_earlier()
+  if came_back { 0 } else { came_on else 0 }
+}
+
 // Returns when the player first came on, or none if they hadn't by `end`, and so were a starter.
-pub fn came_on_at(moves: [Play], player: PlayerId, end: Minute) -> Minute? {
+fn came_on_at(moves: [Play], player: PlayerId, end: Minute) -> Minute? {
   claim if result is some(minute) {
     minute <= end and any move in moves { brings_on(move, player) and move.minute == minute }
   }

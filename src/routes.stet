@@ -7,7 +7,8 @@ import server/updates
 import server/verbs { Verbs }
 import ./calls { Call, Calls }
 import ./event { MatchId, Seq }
-import ./ledger { Gap }
+import ./ledger { Gap, Ledger, Position }
+import ./past_sheet { sheet_at }
 import ./sheet { Sheet, sheet_for }
 import ./state { database }
 
@@ -64,9 +65,36 @@ fn list_matches(_: Anyone, request: Request, cursor: Cursor) -> Matches {
   })
 }
 
-fn show_match(_: Anyone, request: Request, id: WithSlashes) -> Sheet {
+// A point in the feed, as a caller writes it. It's text, since one that's too large for an Int is
+// still a whole number.
+type Point = Text
+  where not it.is_empty() and it.bytes.all(byte => byte.is_digit()),
+    "must be a whole number of 0 or more"
+
+// What's answered about a point has to stand for good, so one that's still to come is refused.
+fn reached(ledger: Ledger, point: Point) -> Position {
+  if point.to_int() is some(number) and 0 <= number <= ledger.applied_through { return number }
+  fail error.conflict("that point is past the last event that's been applied")
+}
+
+// A match is only found once one of its events has been applied.
+fn match_by(ledger: Ledger, id: WithSlashes, at: Position) -> MatchId {
   match_id = error.found(MatchId.of(id.text))
+  if ledger.revision_at(match_id, at) == 0 { fail error.not_found() }
+  match_id
+}
+
+data SheetQuery { at: Point? }
+SheetQuery is http.Query { null_is_none = false }
+
+fn show_match(_: Anyone, request: Request, id: WithSlashes, query: SheetQuery) -> Sheet {
   database.read(request, state => {
+    if query.at is some(point) {
+      at = reached(state.ledger, point)
+      return sheet_at(state.ledger, match_by(state.ledger, id, at), at)
+    }
+
+    match_id = error.found(MatchId.of(id.text))
     if not state.ledger.revisions.has(match_id) { fail error.not_found() }
     sheet_for(state.ledger, match_id)
   })

@@ -5,7 +5,7 @@ import json { Json }
 import ./counts { Counts }
 import ./event { MatchId, Minute, PlayerId, Seq }
 import ./ledger { Ledger }
-import ./minutes { came_on_at, player_leaving, spell_end }
+import ./minutes { spell_end, spell_start }
 import ./soundness {
   counted_play, ends_spell, is_elapsed_time, is_fresh_count, is_named_before, is_sound,
   is_time_played, is_unchanged, named_at, off_at, on_at, plays_naming, revises_changes, revision_of,
@@ -105,14 +105,7 @@ fn minutes_played(ledger: Ledger, match_id: MatchId, player: PlayerId, elapsed: 
 
   moves = ledger.moves(match_id, player)
   end = spell_end(moves, player, elapsed)
-  came_on = came_on_at(moves, player, end)
-
-  // One who goes off and comes on in the same minute may have done either first. The events'
-  // numbers can't tell, since a corrected one comes last, but an earlier play shows a starter.
-  goes_off = moves.any(move => player_leaving(move.action) == player and move.minute == end)
-  prove goes_off == any seq: Seq { off_at(ledger, match_id, player, seq) == end }
-  came_back = goes_off and came_on == end and ledger.names_before(match_id, player, end)
-  start = if came_back { 0 } else { came_on else 0 }
+  start = spell_start(moves, player, end, () => ledger.names_before(match_id, player, end))
   prove ends_spell(ledger, match_id, player, elapsed, end)
   prove starts_spell(ledger, match_id, player, end, start)
   end - start
