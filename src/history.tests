@@ -1,6 +1,7 @@
 // Asks the real server for history.
 import json
 import server/scenarios { Peers, Reply, anonymous, becomes_true, peer_address }
+import ./changes { MatchChange }
 import ./fake_provider { FakeProvider, full_time, goal, play, retraction, substitution }
 import ./main
 import ./sheet { Line, Sheet }
@@ -80,5 +81,81 @@ test "a sheet's point has to be a whole number that's been reached, whatever the
 
     expect sheet("/matches/derby?at={"0".repeat(30)}5") == sheet("/matches/derby?at=5")
     expect sheet("/matches/derby?since=soon") == sheet("/matches/derby")
+  })
+}
+
+// A reply's matches, with a text for each one's elapsed time and for each line.
+fn changes(query: Str) -> List<Text> {
+  json.decode<List<MatchChange>>(get("/changes?{query}").json_at("matches")).flat_map(it => {
+    ["{it.match_id} {it.elapsed.before} to {it.elapsed.after}"] + it.players.map(
+      line => "{line.before?.brief() else "null"} to {line.after?.brief() else "null"}"
+    )
+  })
+}
+
+test "the changes have the lines that differ, and no match that ends up as it was" {
+  with_feed(corrected_derby(), () => {
+    expect get("/changes?since=5").int_at("at") == 13
+    expect changes("since=5") == [
+      "derby 90 to 94",
+      "al (0,1,0,0,60) to al (1,0,0,0,60)",
+      "bo (1,0,0,0,90) to null",
+      "cy (0,0,0,0,30) to cy (0,0,0,0,34)",
+    ]
+
+    expect get("/changes?since=4&at=5").body
+      == `{"since":4,"at":5,"matches":[{"match":"cup","elapsed":{"before":0,"after":5},"players":[`
+        + `{"player":"bo","before":null,"after":`
+        + `{"player":"bo","goals":0,"assists":0,"shots":0,"passes":1,"minutes":5}}]}],"next":null}`
+
+    expect changes("since=9").is_empty() and changes("since=13").is_empty()
+    expect get("/changes").body == get("/changes?since=0&at=13").body
+  })
+}
+
+test "a new server has no changes" {
+  with_feed([], () => {
+    expect get("/changes").body == `{"since":0,"at":0,"matches":[],"next":null}`
+  })
+}
+
+test "a span is refused for a bad point, then for one that's to come, and then for its order" {
+  with_feed(corrected_derby(), () => {
+    path = "/changes"
+    for (name, other) in [("since", "at"), ("at", "since")] {
+      for point in not_points {
+        expect get("{path}?{name}={point}").status() == 400
+        expect get("{path}?{name}={point}&{other}=14").status() == 400
+      }
+
+      for point in points_to_come {
+        expect get("{path}?{name}={point}").status() == 409
+        expect get("{path}?{name}={point}&{other}=5").status() == 409
+      }
+    }
+
+    expect get("{path}?since=6&at=5").status() == 400
+  })
+}
+
+fn ids_in(reply: Reply) -> List<Text> {
+  List.filled_by(reply.int_at("matches.size"), index => reply.text_at("matches.{index}.match"))
+}
+
+test "changes come 50 matches to a page, which stays as it is whatever arrives" {
+  ids = List.filled_by(100, n => "m&{(n * 2).zero_pad(3)}")
+  with_feed(ids.reversed().map(id => pass_in(id, 1, "al")), () => {
+    first = get("/changes")
+    expect ids_in(first) == ids[..50] and first.int_at("at") == 100
+
+    // The first, last and middle matches lose their pass, and new ones come around them.
+    Peers.publish([1, 50, 51, 100].map(seq => retraction(seq)))
+    Peers.publish(["a", "m&099", "m&101", "z"].map(id => pass_in(id, 1, "al")))
+    expect catches_up(108)
+
+    last = get("/changes?at=100&from={first.text_at("next")}")
+    expect ids_in(last) == ids[50..] and last.json_at("next") == "null"
+    expect get("/changes?at=100").body == first.body
+    expect get("/changes?at=100&from={each("", "nonsense")}").body == first.body
   })
 }

@@ -6,6 +6,7 @@ import server/http { Anyone, Request, WithSlashes }
 import server/updates
 import server/verbs { Verbs }
 import ./calls { Call, Calls }
+import ./changes { MatchChange, Span, change_in }
 import ./event { MatchId, Seq }
 import ./ledger { Gap, Ledger, Position }
 import ./past_sheet { sheet_at }
@@ -17,6 +18,7 @@ pub fn add_routes(edit router: http.Router<()>) {
   router.read("GET /matches", list_matches)
   router.read("GET /matches/:id*", show_match)
   router.stream("GET /matches/:id*/live", watch_match)
+  router.read("GET /changes", list_changes)
 }
 
 data Failure { call: Call, since: time.Timestamp, reason: Text }
@@ -77,6 +79,13 @@ fn reached(ledger: Ledger, point: Point) -> Position {
   fail error.conflict("that point is past the last event that's been applied")
 }
 
+fn span_of(ledger: Ledger, since: Point?, at: Point?) -> Span {
+  first = if since is some(point) { reached(ledger, point) } else { 0 }
+  last = if at is some(point) { reached(ledger, point) } else { ledger.applied_through }
+  if first > last { fail error.bad_request("since can't be after at") }
+  Span { since: first, at: last }
+}
+
 // A match is only found once one of its events has been applied.
 fn match_by(ledger: Ledger, id: WithSlashes, at: Position) -> MatchId {
   match_id = error.found(MatchId.of(id.text))
@@ -106,5 +115,22 @@ fn watch_match(_: Anyone, edit out: http.Stream, request: Request, id: WithSlash
   match_id = error.found(MatchId.of(id.text))
   updates.notify_on_change(request, "", edit out, () => {
     some(database.state().ledger.revision(match_id))
+  })
+}
+
+const changes_per_page = 50
+
+data ChangesQuery { since: Point?, at: Point?, from: Text = "" }
+ChangesQuery is http.Query { null_is_none = false }
+
+data Changes { since: Position, at: Position, matches: List<MatchChange>, next: Text? }
+Changes is Json { writes_null = true }
+
+fn list_changes(_: Anyone, request: Request, query: ChangesQuery) -> Changes {
+  database.read(request, state => {
+    span = span_of(state.ledger, query.since, query.at)
+    matches = state.ledger.revisions.all()
+    page = matches.page(query.from, changes_per_page, (id, _) => change_in(state.ledger, id, span))
+    Changes { since: span.since, at: span.at, matches: page.items, next: page.next }
   })
 }
