@@ -9,7 +9,6 @@ import ./sheet { Line }
 pub data Span { since: Position, at: Position } where since <= at
 
 pub data MatchChange { match_id: MatchId, elapsed: ElapsedChange, players: List<LineChange> }
-
 pub MatchChange is Json { match_id as "match" }
 
 pub data ElapsedChange { before: Minute, after: Minute }

@@ -71,7 +71,7 @@ pub fn unretracted(arrived: Map<Int, Happening>, fixture: Fixture) -> Map<Int, F
   facts
 }
 
-fn Fact.names(self, player: Player) -> Bool {
+pub fn Fact.names(self, player: Player) -> Bool {
   (@deed is not :corner | :other and @first == player)
     or (@deed is :goal | :substitution and @second == player)
 }

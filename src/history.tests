@@ -2,7 +2,7 @@
 import json
 import server/scenarios { Peers, Reply, anonymous, becomes_true, peer_address }
 import ./changes { MatchChange }
-import ./fake_provider { FakeProvider, full_time, goal, play, retraction, substitution }
+import ./fake_provider { FakeProvider, foul, full_time, goal, play, retraction, substitution }
 import ./main
 import ./sheet { Line, Sheet }
 
@@ -121,7 +121,7 @@ test "a new server has no changes" {
 
 test "a span is refused for a bad point, then for one that's to come, and then for its order" {
   with_feed(corrected_derby(), () => {
-    path = "/changes"
+    path = each("/changes", "/matches/derby/events", "/matches/nowhere/events")
     for (name, other) in [("since", "at"), ("at", "since")] {
       for point in not_points {
         expect get("{path}?{name}={point}").status() == 400
@@ -157,5 +157,109 @@ test "changes come 50 matches to a page, which stays as it is whatever arrives" 
     expect ids_in(last) == ids[50..] and last.json_at("next") == "null"
     expect get("/changes?at=100").body == first.body
     expect get("/changes?at=100&from={each("", "nonsense")}").body == first.body
+  })
+}
+
+data Listed is json.Json { seq: Int, retracted_by: Int? }
+
+fn listed_in(reply: Reply) -> List<Listed> { json.decode<List<Listed>>(reply.json_at("events")) }
+
+// The numbers of the events at a path, and of their retractions.
+fn events(path: Str) -> List<Text> {
+  listed_in(get(path))
+    .map(it => if it.retracted_by is some(by) { "{it.seq} by {by}" } else { "{it.seq}" })
+}
+
+test "a match's events are those that were applied or retracted in the span" {
+  with_feed(corrected_derby(), () => {
+    path = "/matches/derby/events"
+    expect events("{path}?since=5") == ["2 by 6", "4 by 8", "7", "9"]
+    expect get("{path}?since=5").text_at("events.1.type") == "full_time"
+    expect get("{path}?since=5").json_at("events.2.assist") == "null"
+    expect events("{path}?since=5&player=al") == ["2 by 6", "7"]
+    expect get("{path}?since=5&player=bo").body
+      == `{"match":"derby","since":5,"at":13,"events":[`
+        + `{"seq":2,"type":"goal","minute":23,"scorer":"bo","assist":"al","retracted_by":6}],"next":null}`
+
+    for nobody in ["zed", "", "x".repeat(201)] {
+      expect events("{path}?since=5&player={nobody}").is_empty()
+    }
+
+    expect events("{path}?at=5") == ["1", "2", "3", "4"]
+    expect events("{path}?since=9").is_empty()
+    expect events("/matches/cup/events?since=5") == ["5 by 10", "11"]
+    expect get("/matches/nowhere/events").status() == 404
+    expect get("/matches/cup/events?at=4").status() == 404
+  })
+}
+
+test "a listed event has all of its type's fields, and no others" {
+  feed = [
+    play("lineup", 0).put("player", "al").finish(),
+    play("pass", 1).put("player", "al").put("assist", "bo").finish(),
+    play("shot", 2).put("player", "al").finish(),
+    goal(3, "al", ""),
+    play("foul", 4).put("player", "al").finish(),
+    foul(5, "al", sent_off: true),
+    substitution(6, off: "bo", on: "cy"),
+    play("substitution", 7).put("off", "cy").finish(),
+    play("corner", 80).put("player", "bo").finish(),
+    play("x".repeat(201), 96).finish(),
+  ]
+
+  shown = [
+    `{"seq":1,"type":"lineup","minute":0,"player":"al","retracted_by":null}`,
+    `{"seq":2,"type":"pass","minute":1,"player":"al","retracted_by":null}`,
+    `{"seq":3,"type":"shot","minute":2,"player":"al","retracted_by":null}`,
+    `{"seq":4,"type":"goal","minute":3,"scorer":"al","assist":null,"retracted_by":null}`,
+    `{"seq":5,"type":"foul","minute":4,"player":"al","sent_off":false,"retracted_by":null}`,
+    `{"seq":6,"type":"foul","minute":5,"player":"al","sent_off":true,"retracted_by":null}`,
+    `{"seq":7,"type":"substitution","minute":6,"off":"bo","on":"cy","retracted_by":null}`,
+    `{"seq":8,"type":"substitution","minute":7,"off":"cy","on":null,"retracted_by":null}`,
+    `{"seq":9,"type":"corner","minute":80,"retracted_by":null}`,
+    `{"seq":10,"type":"other","minute":96,"retracted_by":null}`,
+  ]
+
+  with_feed(feed, () => {
+    expect get("/matches/derby/events").json_at("events") == "[{shown.join(",")}]"
+    expect events("/matches/derby/events?player=bo") == ["7"]
+    expect get("/matches/derby").int_at("elapsed") == 96
+  })
+}
+
+test "a match's events aren't taken for the sheet of one whose id ends as their path does" {
+  with_feed(["a", "a/events", "events"].map(id => pass_in(id, 1, "al")), () => {
+    expect events("/matches/a/events") == ["1"] and events("/matches/a%2Fevents/events") == ["2"]
+    expect sheet("/matches/a%2Fevents?at=3").0 == 2 and sheet("/matches/events?at=3").0 == 3
+  })
+}
+
+test "a held retraction is no part of history until its gap is filled" {
+  with_feed(corrected_derby(), () => {
+    Peers.withhold(14)
+    Peers.publish([play("goal", 30).finish(), retraction(7)])
+    expect becomes_true(2s, () => get("/feed").int_at("held") == 1)
+    expect get("/matches/derby?at=15").status() == 409
+    expect get("/changes?since=13").int_at("at") == 13 and changes("since=13").is_empty()
+    expect events("/matches/derby/events?since=5") == ["2 by 6", "4 by 8", "7", "9"]
+
+    Peers.stop_withholding()
+    expect catches_up(15)
+    expect get("/changes?since=13").int_at("at") == 15
+    expect changes("since=13") == ["derby 94 to 94", "al (1,0,0,0,60) to al (0,0,0,0,60)"]
+    expect events("/matches/derby/events?since=13") == ["7 by 15"]
+  })
+}
+
+test "events come 500 to a page, and none shows a retraction that came after the first page" {
+  with_feed(List.filled(1_000, pass_in("derby", 1, "al")), () => {
+    first = get("/matches/derby/events")
+    Peers.publish([retraction(1), retraction(501), retraction(1_000), pass_in("derby", 2, "al")])
+    expect catches_up(1_004)
+
+    last = get("/matches/derby/events?at=1000&from={first.text_at("next")}")
+    expect listed_in(first).size == 500 and last.json_at("next") == "null"
+    expect listed_in(first) + listed_in(last)
+      == List.filled_by(1_000, index => Listed { seq: index + 1, retracted_by: none })
   })
 }

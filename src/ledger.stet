@@ -53,7 +53,7 @@ pub EntryIndexes is store.Indexes<Seq, Entry> {
   }
 }
 
-fn Entry.indexed_play(self) -> Play {
+pub fn Entry.indexed_play(self) -> Play {
   :play(play) = @event else panic("only plays are indexed by their match")
   play
 }

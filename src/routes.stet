@@ -6,6 +6,7 @@ import server/http { Anyone, Request, WithSlashes }
 import server/updates
 import server/verbs { Verbs }
 import ./calls { Call, Calls }
+import ./causes { Cause, causes_in }
 import ./changes { MatchChange, Span, change_in }
 import ./event { MatchId, Seq }
 import ./ledger { Gap, Ledger, Position }
@@ -18,6 +19,7 @@ pub fn add_routes(edit router: http.Router<()>) {
   router.read("GET /matches", list_matches)
   router.read("GET /matches/:id*", show_match)
   router.stream("GET /matches/:id*/live", watch_match)
+  router.read("GET /matches/:id*/events", list_events)
   router.read("GET /changes", list_changes)
 }
 
@@ -132,5 +134,24 @@ fn list_changes(_: Anyone, request: Request, query: ChangesQuery) -> Changes {
     matches = state.ledger.revisions.all()
     page = matches.page(query.from, changes_per_page, (id, _) => change_in(state.ledger, id, span))
     Changes { since: span.since, at: span.at, matches: page.items, next: page.next }
+  })
+}
+
+data EventsQuery { since: Point?, at: Point?, player: Text?, from: Text = "" }
+EventsQuery is http.Query { null_is_none = false }
+
+data Events { match_id: MatchId, since: Position, at: Position, events: List<Cause>, next: Text? }
+
+Events is Json {
+  match_id as "match"
+  writes_null = true
+}
+
+fn list_events(_: Anyone, request: Request, id: WithSlashes, query: EventsQuery) -> Events {
+  database.read(request, state => {
+    span = span_of(state.ledger, query.since, query.at)
+    match_id = match_by(state.ledger, id, span.at)
+    page = causes_in(state.ledger, match_id, span, query.player, query.from)
+    Events { match_id, since: span.since, at: span.at, events: page.items, next: page.next }
   })
 }
