@@ -1,6 +1,9 @@
 // Asks the real server for history.
 import json
-import server/scenarios { Peers, Reply, anonymous, becomes_true, peer_address }
+import tasks
+import server/scenarios {
+  Peers, Reply, anonymous, becomes_true, peer_address, power_loss, start, wait,
+}
 import ./changes { MatchChange }
 import ./fake_provider { FakeProvider, foul, full_time, goal, play, retraction, substitution }
 import ./main
@@ -261,5 +264,78 @@ test "events come 500 to a page, and none shows a retraction that came after the
     expect listed_in(first).size == 500 and last.json_at("next") == "null"
     expect listed_in(first) + listed_in(last)
       == List.filled_by(1_000, index => Listed { seq: index + 1, retracted_by: none })
+  })
+}
+
+// Requests for every kind of history, as it stood at one point.
+fn history_at(at: Int) -> List<Text> {
+  var paths = List<Text>()
+  for id in ["derby", "cup"] { paths.push("/matches/{id}?at={at}") }
+  for since in [0, 4, 5, 9, 13].filter(since => since <= at) {
+    span = "since={since}&at={at}"
+    paths.extend(["/changes?{span}", "/matches/derby/events?{span}", "/matches/cup/events?{span}"])
+    for player in ["al", "bo", "zed"] { paths.push("/matches/derby/events?{span}&player={player}") }
+  }
+
+  paths
+}
+
+fn answers(paths: [Text]) -> List<(Int, Text)> {
+  paths.map(path => {
+    reply = get(path)
+    (reply.status(), copy reply.body)
+  })
+}
+
+test "history is the same after later corrections and a power loss" {
+  with_feed(corrected_derby(), () => {
+    paths = [0, 4, 5, 8, 10, 13].flat_map(at => history_at(at))
+    first = answers(paths)
+
+    Peers.publish(List.filled_by(13, index => retraction(index + 1)))
+    Peers.publish([goal(99, "bo", "al"), pass_in("final", 1, "al")])
+    expect catches_up(28)
+    expect answers(paths) == first
+
+    power_loss()
+    start([])
+    expect answers(paths) == first
+  })
+}
+
+test "a page's next is the same after a restart, and still leads on" {
+  matches = List.filled_by(50, n => pass_in("m{n}", 1, "al"))
+  with_feed(matches + List.filled(501, pass_in("derby", 1, "al")), () => {
+    path = each("/changes?at=551", "/matches/derby/events?at=551")
+    paths: List<Text> = [path, "{path}&from={get(path).text_at("next")}"]
+    first = answers(paths)
+    expect first[0] != first[1]
+
+    power_loss()
+    start([])
+    expect answers(paths) == first
+  })
+}
+
+test "callers who read history as events arrive can each have their answer again" {
+  with_feed(corrected_derby()[..4], () => {
+    simulate(only: [], () => {
+      (_, read) = tasks.all(
+        () => for event in corrected_derby()[4..] {
+          Peers.publish([event])
+          wait(200ms)
+        },
+        () => tasks.map_index(6, index => {
+          wait(500ms * index)
+          path = if index % 2 == 0 { "/changes?since=2" } else { "/matches/derby/events?since=2" }
+          (path, get(path))
+        }),
+      )
+
+      expect catches_up(13)
+      for (path, reply) in read {
+        expect get("{path}&at={reply.int_at("at")}").body == reply.body
+      }
+    })
   })
 }
