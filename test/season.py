@@ -86,6 +86,13 @@ class Provider(http.server.BaseHTTPRequestHandler):
         pass
 
 
+def start_provider():
+    provider = http.server.ThreadingHTTPServer(("127.0.0.1", 0), Provider)
+    provider.handle_error = lambda *_: None  # A kill cuts a call short.
+    threading.Thread(target=provider.serve_forever, daemon=True).start()
+    return f"http://127.0.0.1:{provider.server_port}"
+
+
 def request(path):
     return urllib.request.urlopen(os.environ["URL"] + path, timeout=30)
 
@@ -207,11 +214,7 @@ def check_largest_page():
 
 def main():
     publish_season()
-    provider = http.server.ThreadingHTTPServer(("127.0.0.1", 0), Provider)
-    provider.handle_error = lambda *_: None  # The kill cuts a call short.
-    threading.Thread(target=provider.serve_forever, daemon=True).start()
-    feed_url = f"http://127.0.0.1:{provider.server_port}"
-
+    feed_url = start_provider()
     server = start(feed_url)
     try:
         wait_until_applied(EVENTS // 2)
@@ -230,4 +233,5 @@ def main():
         server.kill()
 
 
-main()
+if __name__ == "__main__":
+    main()
