@@ -1,10 +1,9 @@
 // The events that are behind a match's changes.
 import json { Json }
 import server/store
-import ./changes { Span }
 import ./counts { players_in }
 import ./event { MatchId, Minute, Play, PlayerId, Seq }
-import ./ledger { Entry, Ledger }
+import ./ledger { Entry, Ledger, Span }
 
 // A field is left out if the event's type doesn't have it, and is null if the provider gave none.
 pub data Cause {

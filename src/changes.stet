@@ -1,12 +1,10 @@
 // How a match's sheet differs between two points in the feed.
 import json { Json }
+import ./counts { Counts }
 import ./event { MatchId, Minute, PlayerId }
-import ./ledger { Ledger, Position }
-import ./past_sheet { sheet_at }
+import ./ledger { Ledger, Span }
+import ./past_sheet { Past, net_counts, sheet_at }
 import ./sheet { Line }
-
-// The stretch of the feed after event `since`, up to and including event `at`.
-pub data Span { since: Position, at: Position } where since <= at
 
 pub data MatchChange { match_id: MatchId, elapsed: ElapsedChange, players: List<LineChange> }
 pub MatchChange is Json { match_id as "match" }
@@ -19,18 +17,26 @@ pub LineChange is Json { writes_null = true }
 
 // Returns none if the elapsed time and every line are the same at both points.
 pub fn change_in(ledger: Ledger, match_id: MatchId, span: Span) -> MatchChange? {
-  // This saves counting the matches that nothing has touched.
-  if ledger.revision_at(match_id, span.at) <= span.since { return none }
-
+  if not differs(ledger, match_id, span) { return none }
   before = sheet_at(ledger, match_id, span.since)
   after = sheet_at(ledger, match_id, span.at)
-  players = changed_lines(before.players, after.players)
-  if players.is_empty() and before.elapsed == after.elapsed { return none }
   MatchChange {
     match_id,
     elapsed: ElapsedChange { before: before.elapsed, after: after.elapsed },
-    players,
+    players: changed_lines(before.players, after.players),
   }
+}
+
+// One reply may have to pass over every match of a season, so this counts neither sheet. While the
+// elapsed time is the same, only a player whom the span's plays name can have another line.
+fn differs(ledger: Ledger, match_id: MatchId, span: Span) -> Bool {
+  if ledger.revision_at(match_id, span.at) <= span.since { return false }
+  before = Past(ledger, match_id, span.since)
+  after = Past(ledger, match_id, span.at)
+  before.elapsed != after.elapsed or net_counts(ledger, match_id, span).any((player, net) => {
+    net != Counts { mentions: net.mentions }
+      or before.minutes(ledger, player) != after.minutes(ledger, player)
+  })
 }
 
 // Both lists are in order of id, and so is the result.

@@ -61,6 +61,9 @@ pub fn Entry.indexed_play(self) -> Play {
 // A number in the sequence, or 0 for the place before the first.
 pub type Position = Int where 0 <= it <= max_seq
 
+// The stretch of the feed after event `since`, up to and including event `at`.
+pub data Span { since: Position, at: Position } where since <= at
+
 pub type Ledger {
   pub readonly entries: store.Table<Seq, Entry, store.InMemory, EntryIndexes> = store.Table(),
   pub readonly applied_through: Position = 0,
@@ -163,10 +166,17 @@ pub fn Ledger.revision_at(self, match_id: MatchId, at: Position) -> Position {
   max(last_play else 0, last_retraction else 0)
 }
 
-// Returns the match's plays that counted once event `at` had been applied.
-pub fn Ledger.plays_at(self, match_id: MatchId, at: Position) -> List<Play> {
-  applied = @entries.all_with_key(it => it.plays, match_id).through(at).values()
-  applied.filter(it => it.retracted_by(at) is none).map(it => it.indexed_play())
+// Returns the match's plays that counted at the end of the span, and not at its start.
+pub fn Ledger.plays_gained(self, match_id: MatchId, span: Span) -> List<Play> {
+  plays = @entries.all_with_key(it => it.plays, match_id).after(span.since).through(span.at)
+  plays.values().filter(it => it.retracted_by(span.at) is none).map(it => it.indexed_play())
+}
+
+// Returns the match's plays that counted at the start of the span, and not at its end.
+pub fn Ledger.plays_lost(self, match_id: MatchId, span: Span) -> List<Play> {
+  retracted =
+    @entries.all_by(it => it.retractions).after((match_id, span.since)).through((match_id, span.at))
+  retracted.to_list().filter(it => it.0 <= span.since).map(it => it.1.indexed_play())
 }
 
 pub fn Ledger.held_count(self) -> Int { @entries.size() - @applied_through }
@@ -186,20 +196,42 @@ pub fn Ledger.elapsed(self, match_id: MatchId) -> Minute {
   if latest.first() is some(entry) { entry.indexed_play().minute } else { 0 }
 }
 
-// Returns the counted plays that take a player on or off.
-pub fn Ledger.moves(self, match_id: MatchId, player: PlayerId) -> List<Play> {
+// Returns the latest minute of the counted plays up to event `through`, or 0 if there are none.
+pub fn Ledger.latest_minute(self, match_id: MatchId, through: Position) -> Minute {
+  // It's usually among the last few. This takes keys, since a loop would read each row it passed.
+  seq = @latest_plays(match_id, 8).first_where(seq => seq <= through)
+    else @latest_plays(match_id, max_seq).first_where(seq => seq <= through)
+    else return 0
+  entry = @entries.get(seq) else panic("an index only has saved rows")
+  entry.indexed_play().minute
+}
+
+// Returns the numbers of the match's counted plays, from the latest minute back.
+fn Ledger.latest_plays(self, match_id: MatchId, limit: Size) -> List<Seq> {
+  @entries.all_by(it => it.clock).under(match_id).reversed().limit(limit).keys()
+}
+
+// Returns the counted plays that take a player on or off, up to event `through`.
+pub fn Ledger.moves(
+  self,
+  match_id: MatchId,
+  player: PlayerId,
+  through: Position = max_seq,
+) -> List<Play> {
   claim every seq: Seq {
-    if counted_play(self, match_id, seq) is some(play)
+    if seq <= through
+        and counted_play(self, match_id, seq) is some(play)
         and (takes_off(play, player) or brings_on(play, player)) {
       result.has(play)
     }
   }
 
   claim every play in result {
-    any seq: Seq { counted_play(self, match_id, seq) == play }
+    any seq: Seq { seq <= through and counted_play(self, match_id, seq) == play }
   }
 
-  @entries.all_with_key(it => it.moves, (match_id, player)).values().map(it => it.indexed_play())
+  moves = @entries.all_with_key(it => it.moves, (match_id, player)).through(through)
+  moves.values().map(it => it.indexed_play())
 }
 
 // Whether a counted play names the player before this minute.
@@ -209,19 +241,34 @@ pub fn Ledger.names_before(self, match_id: MatchId, player: PlayerId, minute: Mi
   @plays_by(match_id, player).any(play => play.minute < minute)
 }
 
-// Returns the counted plays that name a player.
-fn Ledger.plays_by(self, match_id: MatchId, player: PlayerId) -> List<Play> {
+// Whether a counted play names the player, up to event `through`.
+pub fn Ledger.has_play_by(self, match_id: MatchId, player: PlayerId, through: Position) -> Bool {
+  named = @entries.all_with_key(it => it.named, (match_id, player)).through(through)
+  not named.limit(1).keys().is_empty()
+}
+
+// Returns the counted plays that name a player, up to event `through`.
+pub fn Ledger.plays_by(
+  self,
+  match_id: MatchId,
+  player: PlayerId,
+  through: Position = max_seq,
+) -> List<Play> {
   claim every seq: Seq {
-    if counted_play(self, match_id, seq) is some(play) and names(play.action, player) {
+    if seq <= through
+        and counted_play(self, match_id, seq) is some(play)
+        and names(play.action, player) {
       result.has(play)
     }
   }
 
   claim every play in result {
-    names(play.action, player) and any seq: Seq { counted_play(self, match_id, seq) == play }
+    names(play.action, player)
+      and any seq: Seq { seq <= through and counted_play(self, match_id, seq) == play }
   }
 
-  @entries.all_with_key(it => it.named, (match_id, player)).values().map(it => it.indexed_play())
+  named = @entries.all_with_key(it => it.named, (match_id, player)).through(through)
+  named.values().map(it => it.indexed_play())
 }
 
 // Returns the numbers of the latest events that couldn't be read and haven't been retracted.

@@ -7,9 +7,9 @@ import server/updates
 import server/verbs { Verbs }
 import ./calls { Call, Calls }
 import ./causes { Cause, causes_in }
-import ./changes { MatchChange, Span, change_in }
+import ./changes { MatchChange, change_in }
 import ./event { MatchId, Seq }
-import ./ledger { Gap, Ledger, Position }
+import ./ledger { Gap, Ledger, Position, Span }
 import ./past_sheet { sheet_at }
 import ./sheet { Sheet, sheet_for }
 import ./state { database }
