@@ -154,19 +154,54 @@ def fresh_count(plays, elapsed):
     ]
 
 
-def check_sheets():
-    retracted = {event["retracts"] for event in feed if event["type"] == "retraction"}
+def fresh_sheets(events):
+    """Each match's elapsed time and players."""
+    retracted = {event["retracts"] for event in events if event["type"] == "retraction"}
     matches = collections.defaultdict(list)
-    for event in feed:
+    for event in events:
         if "match" in event and event["seq"] not in retracted:
             matches[event["match"]].append(event)
 
+    sheets = {}
     for match, plays in matches.items():
-        sheet = get(f"/matches/{match}")
         elapsed = max(play["minute"] for play in plays)
-        expected = fresh_count(plays, elapsed)
+        sheets[match] = (elapsed, fresh_count(plays, elapsed))
+    return sheets
+
+
+def check_sheets(sheets, query=""):
+    for match, (elapsed, expected) in sheets.items():
+        sheet = get(f"/matches/{match}{query}")
         assert sheet["elapsed"] == elapsed, f"{match} has run {elapsed} minutes: {sheet}"
         assert sheet["players"] == expected, f"{match} should have {expected}: {sheet}"
+
+
+def make_changes(sheets, since, at):
+    cursor = ""
+    while cursor is not None:
+        page = get(f"/changes?since={since}&at={at}&from={cursor}")
+        for change in page["matches"]:
+            was = elapsed, players = sheets.get(change["match"], (0, []))
+            assert change["elapsed"]["before"] == elapsed
+            lines = {line["player"]: line for line in players}
+            for line in change["players"]:
+                assert lines.get(line["player"]) == line["before"] != line["after"]
+                lines[line["player"]] = line["after"]
+            players = [lines[player] for player in sorted(lines) if lines[player]]
+            sheets[change["match"]] = (change["elapsed"]["after"], players)
+            assert sheets[change["match"]] != was
+        cursor = page["next"]
+
+
+def check_history():
+    """The sheets at each point are a fresh count, and the changes lead from one to the next."""
+    sheets, since = {}, 0
+    for at in [EVENTS // 7, EVENTS - 100, EVENTS, len(feed)]:
+        expected = fresh_sheets(feed[:at])
+        check_sheets(expected, f"?at={at}")
+        make_changes(sheets, since, at)
+        assert sheets == expected, f"the changes from {since} to {at} lead elsewhere"
+        since = at
 
 
 def hears_of_change(stream):
@@ -190,6 +225,7 @@ def check_many_returns():
         publish(type="substitution", match="rolling", minute=60, off=player, on=player)
     wait_until_applied(len(feed))
     assert [line["minutes"] for line in get("/matches/rolling")["players"]] == [60] * len(players)
+    assert get(f"/matches/rolling?at={len(feed)}") == get("/matches/rolling")
 
 
 def check_bulky_backlog():
@@ -211,6 +247,12 @@ def check_largest_page():
     wait_until_applied(page[-1]["seq"])
     assert len(get("/matches/big")["players"]) == len(page)
 
+    first, last = page[0]["seq"], page[-1]["seq"]
+    assert len(get(f"/matches/big?at={first}")["players"]) == 1
+    assert len(get(f"/matches/big?at={last - 1}")["players"]) == len(page) - 1
+    assert len(get(f"/changes?since={first}")["matches"][0]["players"]) == len(page) - 1
+    assert [event["seq"] for event in get(f"/matches/big/events?player=p{last}")["events"]] == [last]
+
 
 def main():
     publish_season()
@@ -223,7 +265,8 @@ def main():
         server = start(feed_url)
         wait_until_applied(len(feed))
         check_dashboards()
-        check_sheets()
+        check_sheets(fresh_sheets(feed))
+        check_history()
         check_many_returns()
         check_bulky_backlog()
         check_largest_page()
