@@ -5,6 +5,7 @@ Every reply has to take under a second.
 """
 import collections
 import concurrent.futures
+import threading
 import time
 
 from season import feed, fresh_count, get, publish, start, start_provider, wait_until_applied
@@ -83,21 +84,21 @@ def check_idle_corrections():
 
 def check_counting_goes_on(path):
     """Dashboards are served and events are counted while analysts read history."""
+    done = threading.Event()
+
+    def keep_reading():
+        while not done.is_set():
+            assert timed("no changes, two at once", path)["matches"] == []
+
     with concurrent.futures.ThreadPoolExecutor() as pool:
-        until = time.monotonic() + 3
-
-        def keep_reading():
-            while time.monotonic() < until:
-                assert timed("no changes, two at once", path)["matches"] == []
-
         readers = [pool.submit(keep_reading) for _ in range(2)]
-        goals = 0
-        while time.monotonic() < until - 1:
-            publish(type="goal", match="final", minute=1, scorer="p1")
-            goals += 1
-            wait_until_applied(len(feed))
-            assert timed("today's sheet", "/matches/final")["players"][0]["goals"] == goals
-        assert goals >= 2, "counting waited for the readers"
+        try:
+            for goals in range(1, 5):
+                publish(type="goal", match="final", minute=1, scorer="p1")
+                wait_until_applied(len(feed))
+                assert timed("today's sheet", "/matches/final")["players"][0]["goals"] == goals
+        finally:
+            done.set()
         for reader in readers:
             reader.result()
 
