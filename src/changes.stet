@@ -41,8 +41,58 @@ fn differs(ledger: Ledger, match_id: MatchId, span: Span) -> Bool {
 
 // Both lists are in order of id, and so is the result.
 fn changed_lines(before: [Line], after: [Line]) -> List<LineChange> {
+  spec are_in_order = is_in_order(before) and is_in_order(after)
+
+  // Each change has the player's line on each sheet, and they differ.
+  claim if are_in_order {
+    every change in result { is_true_change(change, before, after) }
+  }
+
+  // Every other line is on both.
+  claim every line in before { after.has(line) or result.any(it => it.before == line) }
+  claim every line in after { before.has(line) or result.any(it => it.after == line) }
+
+  claim if are_in_order {
+    every later in 0..result.size {
+      every earlier in 0..later { result[earlier].player < result[later].player }
+    }
+  }
+
   var changes = List<LineChange>(), i = 0, j = 0
   while i < before.size or j < after.size {
+    invariant every k in 0..i {
+      after.has(before[k]) or changes.any(it => it.before == before[k])
+    }
+
+    invariant every k in 0..j {
+      before.has(after[k]) or changes.any(it => it.after == after[k])
+    }
+
+    invariant if are_in_order and j < after.size {
+      every k in 0..i { before[k].player < after[j].player }
+    }
+
+    invariant if are_in_order and i < before.size {
+      every k in 0..j { after[k].player < before[i].player }
+    }
+
+    invariant if are_in_order {
+      every change in changes { is_true_change(change, before, after) }
+    }
+
+    invariant if are_in_order {
+      every change in changes {
+        (i == before.size or change.player < before[i].player)
+          and (j == after.size or change.player < after[j].player)
+      }
+    }
+
+    invariant if are_in_order {
+      every later in 0..changes.size {
+        every earlier in 0..later { changes[earlier].player < changes[later].player }
+      }
+    }
+
     if j == after.size or (i < before.size and before[i].player < after[j].player) {
       changes.push(LineChange { player: before[i].player, before: before[i], after: none })
       i += 1
@@ -60,4 +110,24 @@ fn changed_lines(before: [Line], after: [Line]) -> List<LineChange> {
   }
 
   changes
+}
+
+spec fn is_in_order(lines: [Line]) -> Bool {
+  every later in 0..lines.size {
+    every earlier in 0..later { lines[earlier].player < lines[later].player }
+  }
+}
+
+spec fn is_true_change(change: LineChange, before: [Line], after: [Line]) -> Bool {
+  change.before != change.after
+    and is_line_of(change.before, before, change.player)
+    and is_line_of(change.after, after, change.player)
+}
+
+spec fn is_line_of(line: Line?, lines: [Line], player: PlayerId) -> Bool {
+  if line is some(it) {
+    it.player == player and lines.has(it)
+  } else {
+    every other in lines { other.player != player }
+  }
 }

@@ -7,7 +7,7 @@ import ./event { Event, MatchId, Minute, Play, PlayerId, Seq, max_seq }
 import ./minutes { player_joining, player_leaving }
 import ./soundness {
   brings_on, counted_play, has_held_event, has_same_events, is_elapsed_time, is_named_before,
-  is_sound, is_waiting, names, revises_changes, takes_off,
+  is_sound, is_waiting, keeps_retractions, names, revises_changes, takes_off,
 }
 
 pub type Status =
@@ -82,6 +82,7 @@ pub data Gap is Json { from: Seq, to: Seq }
 pub fn Ledger.receive(edit self, seq: Seq, event: Event) {
   claim if is_sound(old self) { is_sound(self) }
   claim if is_sound(old self) { revises_changes(old self, self) }
+  claim if is_sound(old self) { keeps_retractions(old self, self) }
 
   // A repeat changes nothing, and anything else is kept.
   claim if (old self).entries.row(seq) is none {
@@ -99,6 +100,7 @@ pub fn Ledger.receive(edit self, seq: Seq, event: Event) {
 pub fn Ledger.apply_ready(edit self, limit: Size) {
   claim if is_sound(old self) { is_sound(self) }
   claim if is_sound(old self) { revises_changes(old self, self) }
+  claim if is_sound(old self) { keeps_retractions(old self, self) }
   claim has_same_events(old self, self) and @applied_through >= old @applied_through
 
   // It only stops early at a gap.
@@ -115,6 +117,7 @@ pub fn Ledger.apply_ready(edit self, limit: Size) {
 fn Ledger.apply_next(edit self) -> Bool {
   claim if is_sound(old self) { is_sound(self) }
   claim if is_sound(old self) { revises_changes(old self, self) }
+  claim if is_sound(old self) { keeps_retractions(old self, self) }
   claim has_same_events(old self, self) and @applied_through >= old @applied_through
   claim if result { @applied_through == old @applied_through + 1 } else { is_waiting(self) }
 
@@ -230,8 +233,7 @@ pub fn Ledger.moves(
     any seq: Seq { seq <= through and counted_play(self, match_id, seq) == play }
   }
 
-  moves = @entries.all_with_key(it => it.moves, (match_id, player)).through(through)
-  moves.values().map(it => it.indexed_play())
+  plays_through(@entries.all_with_key(it => it.moves, (match_id, player)).to_list(), through)
 }
 
 // Whether a counted play names the player before this minute.
@@ -267,8 +269,24 @@ pub fn Ledger.plays_by(
       and any seq: Seq { seq <= through and counted_play(self, match_id, seq) == play }
   }
 
-  named = @entries.all_with_key(it => it.named, (match_id, player)).through(through)
-  named.values().map(it => it.indexed_play())
+  plays_through(@entries.all_with_key(it => it.named, (match_id, player)).to_list(), through)
+}
+
+fn plays_through(rows: [(Seq, Entry)], through: Position) -> List<Play> {
+  claim every (seq, entry) in rows {
+    if seq <= through and entry.event is :play(play) { result.has(play) }
+  }
+
+  claim every play in result {
+    any (seq, entry) in rows { seq <= through and entry.event == :play(play) }
+  }
+
+  var plays = List<Play>()
+  for (seq, entry) in rows {
+    if seq <= through { plays.push(entry.indexed_play()) }
+  }
+
+  plays
 }
 
 // Returns the numbers of the latest events that couldn't be read and haven't been retracted.

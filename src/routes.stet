@@ -77,11 +77,15 @@ type Point = Text
 
 // What's answered about a point has to stand for good, so one that's still to come is refused.
 fn reached(ledger: Ledger, point: Point) -> Position {
+  claim if succeeds { result <= ledger.applied_through }
+
   if point.to_int() is some(number) and 0 <= number <= ledger.applied_through { return number }
   fail error.conflict("that point is past the last event that's been applied")
 }
 
 fn span_of(ledger: Ledger, since: Point?, at: Point?) -> Span {
+  claim if succeeds { result.at <= ledger.applied_through }
+
   first = if since is some(point) { reached(ledger, point) } else { 0 }
   last = if at is some(point) { reached(ledger, point) } else { ledger.applied_through }
   if first > last { fail error.bad_request("since can't be after at") }

@@ -111,6 +111,19 @@ pub spec fn keeps_history(before: Ledger, after: Ledger) -> Bool {
   }
 }
 
+// The retraction that had taken this event out by a point in the feed, if any had.
+pub spec fn retracted_at(ledger: Ledger, seq: Seq, at: Int) -> Seq? {
+  if ledger.entries.row(seq)?.status is some(:retracted(by)) and by <= at { by } else { none }
+}
+
+// No retraction is undone or replaced, and none is added at a point that had already been reached.
+pub spec fn keeps_retractions(before: Ledger, after: Ledger) -> Bool {
+  every seq: Seq {
+    retracted_at(after, seq, before.applied_through)
+      == retracted_at(before, seq, before.applied_through)
+  }
+}
+
 pub spec fn has_same_events(before: Ledger, after: Ledger) -> Bool {
   every seq: Seq {
     after.entries.row(seq)?.event == before.entries.row(seq)?.event
@@ -261,4 +274,29 @@ pub spec fn is_time_played(
     ends_spell(ledger, match_id, player, elapsed, end)
       and starts_spell(ledger, match_id, player, end, start: end - minutes)
   }
+}
+
+// The event with this number, if it's a play in this match that counted at a point in the feed.
+pub spec fn play_at(ledger: Ledger, match_id: MatchId, seq: Seq, at: Int) -> Play? {
+  entry = ledger.entries.row(seq) else return none
+  :play(play) = entry.event else return none
+  is_counted = seq <= at and retracted_at(ledger, seq, at) is none
+  if is_counted and play.match_id == match_id { play } else { none }
+}
+
+// However much later it's asked, the saved events say which plays counted at a point that has been
+// reached. State.rules shows that every saved change meets the requirements.
+pub proof fn past_is_kept(then: Ledger, now: Ledger, match_id: MatchId, seq: Seq) {
+  require is_sound(then), keeps_history(then, now), keeps_retractions(then, now)
+  claim play_at(now, match_id, seq, then.applied_through) == counted_play(then, match_id, seq)
+  claim every at in 0..=then.applied_through {
+    play_at(now, match_id, seq, at) == play_at(then, match_id, seq, at)
+      and retracted_at(now, seq, at) == retracted_at(then, seq, at)
+  }
+}
+
+pub proof fn keeping_carries_over(first: Ledger, second: Ledger, third: Ledger) {
+  require keeps_history(first, second), keeps_retractions(first, second)
+  require keeps_history(second, third), keeps_retractions(second, third)
+  claim keeps_history(first, third) and keeps_retractions(first, third)
 }

@@ -4,7 +4,7 @@ import server/saved_state { Tx }
 import server/store
 import ./catch_up
 import ./ledger { Ledger }
-import ./soundness { has_held_event, is_sound, keeps_history, revises_changes }
+import ./soundness { has_held_event, is_sound, keeps_history, keeps_retractions, revises_changes }
 
 pub type State { pub ledger: Ledger = Ledger.new() }
 pub State is store.Tables
@@ -37,6 +37,9 @@ pub State is saved_state.Stored {
     if not tx.skips_proof {
       // The other rules would all hold of a change that forgot events, and their totals with them.
       proved require keeps_history(before.ledger, after.ledger)
+
+      // What's been said about a point in the feed has to stay true.
+      proved require if is_sound(before.ledger) { keeps_retractions(before.ledger, after.ledger) }
 
       // No change leaves a total that differs from a fresh count, or counts anything past a gap.
       proved require if is_sound(before.ledger) { is_sound(after.ledger) }
