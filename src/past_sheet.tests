@@ -27,3 +27,16 @@ test "however events arrive, a sheet at each point is the one that was shown the
     }
   }
 }
+
+test "a starter who came straight back on had their minutes while their lineup stood" {
+  feed: List<Happening> = [
+    :play(:derby, 6, :substitution, :al, :al),
+    :play(:derby, 0, :lineup, :al, none),
+    :retraction(2),
+  ]
+
+  var ledger = Ledger.new()
+  for index, happening in feed { ledger.receive(index + 1, happening.event()) }
+  ledger.apply_ready(feed.size)
+  expect [1, 2, 3].map(at => sheet_at(ledger, "derby", at).players[0].minutes) == [0, 6, 0]
+}
