@@ -75,7 +75,7 @@ None.
   too many digits for any event is still a whole number, so it's 409.
 - A sheet has no `since`, and ignores one, as it does any unknown parameter.
 - An empty `player` names nobody, so it gets an empty list.
-- A `from` that isn't one of that list's own `next` values gets the first page, as in `GET /matches`.
+- A `from` that can't be read as a `next` gets the first page, as in `GET /matches`.
 - An event's `retracted_by` is the first retraction of it, since a later one takes nothing out.
 - A type that only moves the clock shows as `other` if its name is empty, is over 200 bytes or isn't
   valid Unicode. So does one that a version without history saved, even if it was still held.

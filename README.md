@@ -2,7 +2,8 @@
 
 An HTTP service that reads a provider's feed of football events, and keeps each player's goals,
 assists, shots, passes and minutes for each match. It takes retracted events out again, asks the
-provider for any that went missing, and tells open dashboards when the numbers change.
+provider for any that went missing, and tells open dashboards when the numbers change. It can show
+any earlier sheet, what has changed since, and why.
 
 ## Running it
 Build it with `stet build`. This tries it with a file in place of the provider:
@@ -35,6 +36,9 @@ There's no sign-in, so anyone who can reach the server can read everything. No r
 | Route | Reply |
 |-|-|
 | `GET /matches/ID` | The match's sheet, as above. `revision` is the last event that concerned it, and `elapsed` is its latest minute |
+| `GET /matches/ID?at=N` | The whole sheet as it stood at N |
+| `GET /changes?since=A&at=B` | The matches whose `elapsed` or lines differ between A and B, with just those lines. They're in order of id, up to 50 to a page |
+| `GET /matches/ID/events?since=A&at=B&player=P` | The match's events that were applied or retracted after A and by B, in order, up to 500 to a page. `player` is optional, and keeps those that name P |
 | `GET /matches/ID/live` | Server-sent events named `changed`, one at once and one at each new revision. A dashboard reads the sheet again at each |
 | `GET /matches` | Up to 200 ids in `matches`. Pass `next` as `?from=` for more |
 | `GET /feed` | The number that it has `applied_through`, how many events are `held` past a gap, that `gap`, the last 100 `unreadable` events that haven't been retracted, and `failures` |
@@ -44,6 +48,43 @@ There's no sign-in, so anyone who can reach the server can read everything. No r
 `events`. It says when that call's unbroken run of failures began, and what the latest one was:
 
     {"call":"live","since":"2027-01-07T12:00:05Z","reason":"no response arrived in time"}
+
+## Checking an old report
+Note the sheet's `revision` in the report. Say that one was written on the derby above at revision 1,
+when the goal was still bo's. This brings that sheet back:
+
+    curl '127.0.0.1:8080/matches/derby?at=1'
+
+This shows what has changed since, in every match. A line is null if the player wasn't on that sheet:
+
+    curl '127.0.0.1:8080/changes?since=1'
+
+    {"since":1,"at":3,"matches":[{"match":"derby","elapsed":{"before":9,"after":9},"players":[
+      {"player":"al","before":{"player":"al","goals":0,"assists":1,"shots":0,"passes":0,"minutes":9},"after":null},
+      {"player":"bo","before":{"player":"bo","goals":1,"assists":0,"shots":0,"passes":0,"minutes":9},"after":null},
+      {"player":"cy","before":null,"after":{"player":"cy","goals":1,"assists":0,"shots":0,"passes":0,"minutes":9}}
+    ]}],"next":null}
+
+And this shows why bo's line did:
+
+    curl '127.0.0.1:8080/matches/derby/events?since=1&player=bo'
+
+    {"match":"derby","since":1,"at":3,"events":[
+      {"seq":1,"type":"goal","minute":9,"scorer":"bo","assist":"al","retracted_by":2}
+    ],"next":null}
+
+If only a player's minutes have changed, leave out `player`, since the cause may be the clock.
+
+- `at=N` means once event N had been applied, and defaults to `applied_through`. `since` defaults to
+  0, before any event. For a report on several matches, note `applied_through` from `GET /feed`, and
+  read each sheet at that point.
+- A point that isn't a whole number of 0 or more is 400, and one past `applied_through` is 409.
+  Otherwise `since` after `at` is 400, and then a match with no applied event by `at` is 404.
+- An event has all of its type's fields, as listed below. One that the provider left out is null, or
+  false for `sent_off`. `retracted_by` is null unless it had been retracted by `at`. Retractions,
+  unreadable events and held ones aren't listed.
+- `next` is null on the last page. Otherwise pass it as `from`, with the same request and the first
+  reply's `at`, and nothing is missed or repeated.
 
 ## The provider's API
 Both calls return `{"events": […]}`, in up to 16 MiB and within 5 seconds. Each asks for up to 500
@@ -66,12 +107,12 @@ control character, or a `.` or `..` path segment.
 | `substitution` | `off`, and optionally `on` |
 | `lineup` | `player`, which lists a starter before they touch the ball |
 | `retraction` | `retracts`, the `seq` of an earlier event |
-| Any other, such as `full_time` | None. It only moves the match's clock |
+| Any other, such as `full_time` | None. It only moves the match's clock. It's listed under its own name, or as `other` if that wouldn't do as a player's id or wasn't saved |
 
 ## What's proved, and what's tested
-The proofs about statistics run from the events as they were saved to a sheet before it's written as
-JSON. They start from an empty store and cover every change to it, and take Stet's store at its
-word.
+The proofs about statistics run from the events as they were saved to the current sheet, before it's
+written as JSON. They start from an empty store and cover every change to it, and take Stet's store
+at its word. A sheet that's asked for with `at` is worked out another way, which is only tested.
 
 Proved:
 - The goals, assists, shots and passes on a sheet equal a fresh count of the match's applied,
@@ -88,6 +129,11 @@ Proved:
 - Any change that leaves an event held adds a catch-up job, unless one is queued. That the job is
   then in the queue is checked at every save, and what it does is only tested.
 - A match's revision rises whenever its sheet changes. Telling dashboards of that is only tested.
+- No later change alters which of the saved events counted at a point that has been reached, or which
+  retraction had taken one out by then. A later point is never accepted as `since` or `at`.
+  Making the replies from those events is only tested.
+- Given two sheets' lines in order of id, the changed lines are just those that differ, in that
+  order, each with the player's line before and after. Finding which matches changed is only tested.
 - No route writes.
 - From the third failure in a row that's noted for a call, each one leaves its page smaller than was
   just asked for, down to one event. A success at least doubles it, up to 500. A run of failures
@@ -115,3 +161,11 @@ Only tested:
 - A season of 120,000 events through the built server, with a kill and 100 dashboards. It has
   substitutions, sendings off and their corrections, and each match's statistics are compared with a
   fresh count.
+- That a sheet at any point is the one that was shown then, and a fresh count of the events up to it.
+  That the changes between any two points are just how those sheets differ, and the events just those
+  that were applied or retracted. These use generated feeds, and the first two that season too.
+- That a reply about history stays the same through corrections and a power loss, and that its pages
+  miss and repeat nothing while events arrive.
+- History on data that the last version without it saved.
+- That replies about history take under a second with 380 matches of 1,800 events, even if every
+  match has a correction that changes nothing, and that events are counted meanwhile.
