@@ -339,3 +339,14 @@ test "callers who read history as events arrive can each have their answer again
     })
   })
 }
+
+test "a page of changes has its 50 matches, however large they are" {
+  players = List.filled_by(80, n => n.zero_pad(200))
+  with_feed(
+    List.filled_by(50, n => players.map(id => pass_in("m{n}", 1, id))).flat_map(it => it),
+    () => {
+      page = get("/changes")
+      expect page.int_at("matches.size") == 50 and page.json_at("next") == "null"
+    },
+  )
+}

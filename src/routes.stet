@@ -1,6 +1,7 @@
 // What analysts' dashboards can ask for. No route changes anything.
 import error
 import json { Json }
+import system
 import time
 import server/http { Anyone, Request, WithSlashes }
 import server/updates
@@ -136,7 +137,14 @@ fn list_changes(_: Anyone, request: Request, query: ChangesQuery) -> Changes {
   database.read(request, state => {
     span = span_of(state.ledger, query.since, query.at)
     matches = state.ledger.revisions.all()
-    page = matches.page(query.from, changes_per_page, (id, _) => change_in(state.ledger, id, span))
+
+    // A page has to end in the same place for good, so an estimate of its memory can't decide.
+    page = matches.page(
+      query.from,
+      changes_per_page,
+      (id, _) => change_in(state.ledger, id, span),
+      max_bytes: system.no_limit,
+    )
     Changes { since: span.since, at: span.at, matches: page.items, next: page.next }
   })
 }
