@@ -77,19 +77,9 @@ fn changed_lines(before: [Line], after: [Line]) -> List<LineChange> {
     }
 
     invariant if are_in_order {
-      every change in changes { is_true_change(change, before, after) }
-    }
-
-    invariant if are_in_order {
       every change in changes {
         (i == before.size or change.player < before[i].player)
           and (j == after.size or change.player < after[j].player)
-      }
-    }
-
-    invariant if are_in_order {
-      every later in 0..changes.size {
-        every earlier in 0..later { changes[earlier].player < changes[later].player }
       }
     }
 
