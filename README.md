@@ -130,8 +130,8 @@ Proved:
   then in the queue is checked at every save, and what it does is only tested.
 - A match's revision rises whenever its sheet changes. Telling dashboards of that is only tested.
 - No later change alters which of the saved events counted at a point that has been reached, or which
-  retraction had taken one out by then. A later point is never accepted as `since` or `at`.
-  Making the replies from those events is only tested.
+  retraction had taken one out by then. The check of `since` and `at` lets no later point through.
+  That each route makes that check, and its reply from those events, is only tested.
 - Given two sheets' lines in order of id, the changed lines are just those that differ, in that
   order, each with the player's line before and after. Finding which matches changed is only tested.
 - No route writes.

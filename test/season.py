@@ -251,7 +251,8 @@ def check_largest_page():
     assert len(get(f"/matches/big?at={first}")["players"]) == 1
     assert len(get(f"/matches/big?at={last - 1}")["players"]) == len(page) - 1
     assert len(get(f"/changes?since={first}")["matches"][0]["players"]) == len(page) - 1
-    assert [event["seq"] for event in get(f"/matches/big/events?player=p{last}")["events"]] == [last]
+    [event] = get(f"/matches/big/events?player=p{last}")["events"]
+    assert event["seq"] == last
 
 
 def main():

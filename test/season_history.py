@@ -55,7 +55,8 @@ def check_pages(matches):
         publish(type="retraction", retracts=to_retract.pop())
         publish(type="pass", match=f"m{len(feed) % 120:03}-new-{len(feed)}", minute=1, player="p1")
 
-    lines = [{"player": it["player"], "before": None, "after": it} for it in fresh_count(passes, 94)]
+    players = fresh_count(passes, 94)
+    lines = [{"player": line["player"], "before": None, "after": line} for line in players]
     change = {"elapsed": {"before": 0, "after": 94}, "players": lines}
     listed = read_pages("matches", "/changes", interfere)
     assert listed == [{"match": match, **change} for match in matches]
