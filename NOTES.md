@@ -1,7 +1,9 @@
 # Notes
 
 ## Open questions about the spec
-None.
+- Should a sheet that's asked for with `at` have `stale`? Rules 10 and 13 clash there: a true
+  `stale` would change an answer that's promised for good, and a fixed false would be wrong during
+  an outage, and would change the answers that were already given. So it has no such field.
 
 ## Rules that must always hold
 1. Every statistic is what a fresh count of the match's unretracted events gives.
@@ -21,6 +23,8 @@ None.
 11. A sheet at N is what a fresh count of events 1 to N gives, by all of the other rules.
 12. Making the listed changes to the sheets at `since` gives exactly the players and `elapsed` of
     those at `at`.
+13. A current sheet is stale exactly when `GET /feed` would show a gap or a failure.
+14. An open dashboard ends up showing the right `stale`, even if no further event arrives.
 
 ## Other rules that a user would notice
 - The provider's API is as in README.md. The whole feed has one sequence, which starts at 1, so a
@@ -70,6 +74,10 @@ None.
   be fetched, or have an event that's unreadable for an empty `assist` or `on`.
 - A match with no applied event is 404, but its stream can be opened ahead of kick-off.
 - Changes that come close together may reach a dashboard as one event.
+- Every open stream is told within 20 seconds when `stale` turns on or off, even one whose match is
+  still 404. It isn't told when only the cause changes, as when a call fails during a gap.
+- A warning that comes and goes between two of a stream's checks is announced only if a sheet or
+  another stream saw it. The same goes for a short break in a warning.
 - One address may have 100 streams open, and a further one gets 429.
 - A point in the feed is written in digits alone, so an empty one, `+5` or `5.0` is 400. One with
   too many digits for any event is still a whole number, so it's 409.
