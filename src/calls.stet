@@ -76,7 +76,7 @@ fn Health.note_failure(edit self, asked: PageSize, fault: Fault, now: Moment) ->
 }
 
 // It's only kept in memory, and all tasks and cores share it.
-pub locked port Calls = Board { health, note_success, note_failure, put_off }
+pub locked port Calls = Board { health, any_is_failing, note_success, note_failure, put_off }
 
 pub type Board { live: Health = Health {}, events: Health = Health {} }
 
@@ -84,6 +84,10 @@ pub fn Board.new() -> Board { Board {} }
 
 pub fn Board.health(self, call: Call) -> Health {
   if call is :live { @live } else { @events }
+}
+
+pub fn Board.any_is_failing(self) -> Bool {
+  Call.all.any(call => @health(call).trouble is not none)
 }
 
 fn Board.health_to_edit(self, call: Call) -> edit Health {

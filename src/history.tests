@@ -64,7 +64,8 @@ test "an earlier sheet is as it stood then" {
       == (4, 90, "al (0,1,0,0,60) bo (1,0,0,0,90) cy (0,0,0,0,30)")
     expect sheet("/matches/derby?at=8") == (8, 60, "al (1,0,0,0,60) cy (0,0,0,0,0)")
     expect sheet("/matches/derby?at=13") == (9, 94, "al (1,0,0,0,60) cy (0,0,0,0,34)")
-    expect get("/matches/derby").body == get("/matches/derby?at=13").body
+    expect get("/matches/derby").body.replace(`,"stale":false`, "")
+      == get("/matches/derby?at=13").body
     expect sheet("/matches/cup?at=10") == (10, 0, "")
     expect get("/matches/cup?at=4").status() == 404
     expect get("/matches/derby?at=0").status() == 404
@@ -299,6 +300,23 @@ test "history is the same after later corrections and a power loss" {
 
     power_loss()
     start([])
+    expect answers(paths) == first
+  })
+}
+
+test "history is the same while the current sheet is stale" {
+  with_feed(corrected_derby(), () => {
+    paths = [5, 13].flat_map(at => history_at(at))
+    first = answers(paths)
+    expect first.all(((_, body)) => not body.contains("stale"))
+
+    if each(true, false) {
+      Peers.break_down(:unavailable)
+    } else {
+      Peers.keep_sending(15, full_time(95))
+    }
+
+    expect becomes_true(2s, () => get("/matches/derby").json_at("stale") == "true")
     expect answers(paths) == first
   })
 }

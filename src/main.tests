@@ -745,7 +745,7 @@ test "an empty assist or substitute means none, but an empty scorer is unreadabl
     expect catches_up(3)
     expect anonymous().get("/matches/derby").body
       == `{"match":"derby","revision":2,"elapsed":60,"players":[`
-        + `{"player":"bo","goals":1,"assists":0,"shots":0,"passes":0,"minutes":60}]}`
+        + `{"player":"bo","goals":1,"assists":0,"shots":0,"passes":0,"minutes":60}],"stale":false}`
 
     expect anonymous().get("/feed").json_at("unreadable") == "[3]"
   })

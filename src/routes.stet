@@ -1,5 +1,6 @@
 // What analysts' dashboards can ask for. No route changes anything.
 import error
+import format { Flat }
 import json { Json }
 import system
 import time
@@ -14,6 +15,7 @@ import ./ledger { Gap, Ledger, Position, Span }
 import ./past_sheet { sheet_at }
 import ./sheet { Sheet, sheet_for }
 import ./state { database }
+import ./warning { Look }
 
 pub fn add_routes(edit router: http.Router<()>) {
   router.read("GET /feed", show_feed)
@@ -103,16 +105,23 @@ fn match_by(ledger: Ledger, id: WithSlashes, at: Position) -> MatchId {
 data SheetQuery { at: Point? }
 SheetQuery is http.Query { null_is_none = false }
 
-fn show_match(_: Anyone, request: Request, id: WithSlashes, query: SheetQuery) -> Sheet {
+// An earlier sheet has no `stale`, since what's answered about a point has to stand for good.
+data ShownSheet is Json { sheet: Flat<Sheet>, stale: Bool? = none }
+
+fn show_match(_: Anyone, request: Request, id: WithSlashes, query: SheetQuery) -> ShownSheet {
+  look = Look.begin()
   database.read(request, state => {
     if query.at is some(point) {
       at = reached(state.ledger, point)
-      return sheet_at(state.ledger, match_by(state.ledger, id, at), at)
+      return ShownSheet { sheet: Flat(sheet_at(state.ledger, match_by(state.ledger, id, at), at)) }
     }
 
     match_id = error.found(MatchId.of(id.text))
     if not state.ledger.revisions.has(match_id) { fail error.not_found() }
-    sheet_for(state.ledger, match_id)
+    ShownSheet {
+      sheet: Flat(sheet_for(state.ledger, match_id)),
+      stale: look.is_stale(state.ledger),
+    }
   })
 }
 

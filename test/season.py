@@ -102,6 +102,13 @@ def get(path):
         return json.load(reply)
 
 
+def current_sheet(match):
+    """It leaves out the warning, which an earlier sheet doesn't have."""
+    sheet = get(f"/matches/{match}")
+    del sheet["stale"]
+    return sheet
+
+
 def start(feed_url):
     settings = {**os.environ, "FEED_URL": feed_url}
     server = subprocess.Popen([os.environ["PROGRAM"]], env=settings, stdout=subprocess.PIPE)
@@ -225,7 +232,7 @@ def check_many_returns():
         publish(type="substitution", match="rolling", minute=60, off=player, on=player)
     wait_until_applied(len(feed))
     assert [line["minutes"] for line in get("/matches/rolling")["players"]] == [60] * len(players)
-    assert get(f"/matches/rolling?at={len(feed)}") == get("/matches/rolling")
+    assert get(f"/matches/rolling?at={len(feed)}") == current_sheet("rolling")
 
 
 def check_bulky_backlog():

@@ -8,7 +8,9 @@ import concurrent.futures
 import threading
 import time
 
-from season import feed, fresh_count, get, publish, start, start_provider, wait_until_applied
+from season import (
+    current_sheet, feed, fresh_count, get, publish, start, start_provider, wait_until_applied
+)
 
 MATCHES = [f"m{n:03}" for n in range(380)]
 PASSES_PER_MATCH = 1_800
@@ -110,7 +112,7 @@ def main():
         publish_passes(MATCHES[:120])
         check_pages(MATCHES[:120])
         publish_passes(MATCHES[120:])
-        sheet = get("/matches/m200")
+        sheet = current_sheet("m200")
         idle_changes = check_idle_corrections()
         assert timed("earlier sheet", f"/matches/m200?at={sheet['revision']}") == sheet
         for span in [f"since={len(feed) // 2}", "since=200&at=400"]:
