@@ -420,6 +420,8 @@ test "a dashboard is told of nothing past a gap until it's filled" {
 
     Peers.withhold(2)
     Peers.publish(passes(2))
+    warned = next_sheet(dashboard)
+    expect warned.json_at("stale") == "true" and warned.int_at("players.0.passes") == 1
     expect dashboard.read_for(5s).is_empty()
     Peers.stop_withholding()
     expect next_sheet(dashboard, 15s).int_at("players.0.passes") == 3

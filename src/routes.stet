@@ -110,7 +110,7 @@ data ShownSheet is Json { sheet: Flat<Sheet>, stale: Bool? = none }
 
 fn show_match(_: Anyone, request: Request, id: WithSlashes, query: SheetQuery) -> ShownSheet {
   look = Look.begin()
-  database.read(request, state => {
+  shown = database.read(request, state => {
     if query.at is some(point) {
       at = reached(state.ledger, point)
       return ShownSheet { sheet: Flat(sheet_at(state.ledger, match_by(state.ledger, id, at), at)) }
@@ -123,14 +123,19 @@ fn show_match(_: Anyone, request: Request, id: WithSlashes, query: SheetQuery) -
       stale: look.is_stale(state.ledger),
     }
   })
+
+  if shown.stale is some(is_stale) { _ = look.end(is_stale) }
+  shown
 }
 
-// Tells a dashboard to read the sheet, at once and again at each new revision, so one that
-// reconnects misses nothing. It may be opened before the match's first event.
+// Tells a dashboard to read the sheet, at once and again at each new revision or flip of the
+// warning, so one that reconnects misses nothing. It may be opened before the match's first event.
 fn watch_match(_: Anyone, edit out: http.Stream, request: Request, id: WithSlashes) {
   match_id = error.found(MatchId.of(id.text))
   updates.notify_on_change(request, "", edit out, () => {
-    some(database.state().ledger.revision(match_id))
+    look = Look.begin()
+    state = database.state()
+    some((state.ledger.revision(match_id), look.end(look.is_stale(state.ledger))))
   })
 }
 

@@ -1,7 +1,8 @@
 // Watches the real server's warning that a sheet's numbers may be behind.
 import json
 import server/scenarios {
-  Peers, Reply, anonymous, becomes_true, checkpoint, peer_address, power_loss, start,
+  OpenStream, Peers, Reply, anonymous, becomes_true, checkpoint, peer_address, power_loss, start,
+  wait,
 }
 import ./fake_provider { FakeProvider, pass, play }
 import ./main
@@ -61,6 +62,15 @@ fn sheet_json(match_id: Str, revision: Int, player: Str, line: [Int; 5], stale: 
   "{numbers.trim_suffix("}")},\"stale\":{stale}}"
 }
 
+fn open_stream(match_id: Str = "derby") -> OpenStream {
+  stream = anonymous().stream("/matches/{match_id}/live")
+  expect stream.next(1s).header("event") == "changed"
+  stream
+}
+
+// What a stream is sent in the time that it has to announce a flip.
+fn heard_on(stream: OpenStream) -> List<Text> { stream.read_for(20s).map(it => it.header("event")) }
+
 fn first_derby(stale: Bool) -> Text { sheet_json("derby", 1, "bo", [1, 0, 0, 0, 9], stale) }
 
 test "a sheet ends with its warning, which is off while the feed is well" {
@@ -73,36 +83,46 @@ test "a sheet ends with its warning, which is off while the feed is well" {
 
 test "a gap makes every sheet stale until it's filled, even across a restart" {
   with_two_matches(() => {
+    stream = open_stream()
     open_gap()
     expect get("/matches/derby").status() == 200
     expect get("/matches/derby").body == first_derby(stale: true)
     expect get("/matches/cup").body == sheet_json("cup", 2, "al", [0, 0, 0, 1, 3], stale: true)
     expect get("/matches/nowhere").status() == 404
+    expect heard_on(stream) == ["changed"]
 
     power_loss()
     start([])
     expect is_stale()
+    reopened = open_stream()
 
     fill_gap()
     expect get("/matches/derby").body == first_derby(stale: false)
     expect get("/matches/cup").body == sheet_json("cup", 4, "al", [0, 0, 1, 2, 5], stale: false)
+    expect heard_on(reopened) == ["changed"]
   })
 }
 
 test "an outage makes a sheet stale until it's over" {
   with_two_matches(() => {
+    stream = open_stream()
     begin_outage()
     expect get("/matches/derby").body == first_derby(stale: true)
+    expect heard_on(stream) == ["changed"]
+
     end_outage()
     expect get("/matches/derby").body == first_derby(stale: false)
+    expect heard_on(stream) == ["changed"]
   })
 }
 
 test "an unreadable event doesn't make a sheet stale" {
   with_two_matches(() => {
+    stream = open_stream()
     Peers.publish([play("goal", 10).finish()])
     expect becomes_true(2s, () => get("/feed").json_at("unreadable") == "[3]")
     expect get("/matches/derby").body == first_derby(stale: false)
+    expect heard_on(stream).is_empty()
   })
 }
 
@@ -113,5 +133,47 @@ test "a sheet is stale while only the check for dropped events fails, and its nu
     Peers.publish([pass(12, "bo")])
     expect becomes_true(2s, () => get("/feed").int_at("applied_through") == 3)
     expect get("/matches/derby").body == sheet_json("derby", 3, "bo", [1, 0, 0, 1, 12], stale: true)
+  })
+}
+
+test "every stream is told of each flip, though nobody reads a sheet" {
+  with_two_matches(() => {
+    streams = ["derby", "cup", "nowhere"].map(id => open_stream(id))
+    begin_outage()
+    for stream in streams { expect heard_on(stream) == ["changed"] }
+    end_outage()
+    for stream in streams { expect heard_on(stream) == ["changed"] }
+  })
+}
+
+test "a stream isn't told when only the cause of the warning changes" {
+  with_two_matches(() => {
+    stream = open_stream()
+    open_gap()
+    expect heard_on(stream) == ["changed"]
+
+    begin_outage()
+    wait(1m)
+    end_outage()
+    Peers.pause("live", 429, until: from_now(1h))
+    expect becomes_true(2s, has_failure)
+    fill_gap()
+    expect is_stale() and heard_on(stream).is_empty()
+  })
+}
+
+test "a dashboard that read a warning is told that it's over, however briefly it was on" {
+  with_two_matches(() => {
+    // The warning lasts about half a second, so some of these put it between the stream's checks.
+    wait(250ms * each(0..4))
+    stream = open_stream()
+    wait(each(0s, 500ms))
+    Peers.break_down(:unavailable)
+    while not is_stale() { wait(10ms) }
+
+    Peers.mend()
+    _ = stream.read_for(1ms)
+    expect not heard_on(stream).is_empty() and not is_stale()
+    expect heard_on(stream).is_empty()
   })
 }

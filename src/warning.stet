@@ -2,10 +2,35 @@
 import ./calls { Calls }
 import ./ledger { Ledger }
 
-// One look at whether the warning is on. It has two steps, since a read of the store can't call a
-// port.
-pub type Look { is_failing: Bool }
+// How many times the warning has been seen to turn on or off, so it's odd while the warning is on.
+// Streams watch this and not the warning itself, which may come and go between two of their checks,
+// after a dashboard has read it. It's only kept in memory, as a restart ends every stream.
+pub locked port Flips = FlipCount { count, raise_to }
 
-pub fn Look.begin() -> Look { Look { is_failing: Calls.any_is_failing() } }
+pub type FlipCount { flips: Int = 0 }
+
+pub fn FlipCount.new() -> FlipCount { FlipCount {} }
+
+pub fn FlipCount.count(self) -> Int { @flips }
+
+pub fn FlipCount.raise_to(edit self, flips: Int) { @flips = max(@flips, flips) }
+
+// One look at whether the warning is on. It takes several steps, since a read of the store can't
+// call a port.
+pub type Look { flips: Int, is_failing: Bool }
+
+// Call this before reading the store. The count comes first, so that all that the look sees is
+// newer than it. Then looks that overlap count one flip once, in whatever order they end.
+pub fn Look.begin() -> Look {
+  flips = Flips.count()
+  Look { flips, is_failing: Calls.any_is_failing() }
+}
 
 pub fn Look.is_stale(self, ledger: Ledger) -> Bool { @is_failing or ledger.gap() is not none }
+
+// Call this before showing anyone what was seen. Returns the count that goes with it.
+pub fn Look.end(self, is_stale: Bool) -> Int {
+  if is_stale == (@flips % 2 == 1) { return @flips }
+  Flips.raise_to(@flips + 1)
+  @flips + 1
+}
