@@ -1,10 +1,12 @@
 // Watches the real server's warning that a sheet's numbers may be behind.
 import json
+import sim
+import tasks
 import server/scenarios {
   OpenStream, Peers, Reply, anonymous, becomes_true, checkpoint, peer_address, power_loss, start,
   wait,
 }
-import ./fake_provider { FakeProvider, pass, play }
+import ./fake_provider { FakeProvider, Outage, pass, play }
 import ./main
 import ./sheet { Line, Sheet }
 
@@ -175,5 +177,125 @@ test "a dashboard that read a warning is told that it's over, however briefly it
     _ = stream.read_for(1ms)
     expect not heard_on(stream).is_empty() and not is_stale()
     expect heard_on(stream).is_empty()
+  })
+}
+
+// A dashboard only reads its sheet when it's told to.
+type Dashboard { stream: OpenStream, shown: Text = "" }
+
+fn Dashboard.new() -> Dashboard {
+  Dashboard { stream: anonymous().stream("/matches/derby/live") }
+}
+
+// Returns whether it was told.
+fn Dashboard.follow(edit self, time: Duration) -> Bool {
+  if @stream.read_for(time).is_empty() { return false }
+  @shown = copy get("/matches/derby").body
+  true
+}
+
+// What happens to the feed next.
+type Step =
+  | plays_in_derby
+  | plays_in_cup
+  | unreadable
+  | withholds_next
+  | stops_withholding
+  | breaks_down(Outage)
+  | pauses_events
+  | mends
+  | power_loss
+
+type Span = moment | seconds | half_a_minute
+type Steps = List<(Step, Span)> where it.size <= 8
+
+test "whatever the feed does, a sheet is stale just when /feed shows why, and dashboards keep up" (
+  steps: Steps,
+) {
+  with_two_matches(() => {
+    // A sheet and /feed have to be read at one moment, and not at the very moment of a call.
+    sim.set_max_delay(0ms)
+    wait(125ms)
+    var dashboard = Dashboard(), published = 2
+    for (step, span) in steps {
+      match step {
+        :plays_in_derby => Peers.publish([pass(10, "bo")])
+        :plays_in_cup => Peers.publish([in_cup("pass", 10)])
+        :unreadable => Peers.publish([play("goal", 10).finish()])
+        :withholds_next => {
+          Peers.withhold(published + 1)
+          Peers.publish([in_cup("pass", 10), in_cup("pass", 10)])
+          published += 2
+        }
+        :stops_withholding => Peers.stop_withholding()
+        :breaks_down(outage) => Peers.break_down(outage)
+        :pauses_events => Peers.pause("events", 503, until: from_now(35s))
+        :mends => Peers.mend()
+        :power_loss => {
+          power_loss()
+          start([])
+          wait(125ms)
+          dashboard = Dashboard()
+        }
+      }
+
+      if step is :plays_in_derby | :plays_in_cup | :unreadable { published += 1 }
+      _ = dashboard.follow(match span {
+        :moment => 500ms
+        :seconds => 3s
+        :half_a_minute => 31s
+      })
+
+      expect is_stale() == (has_gap() or has_failure()) and is_stale("cup") == is_stale()
+    }
+
+    // By then, every pause is over and every call has been tried again.
+    _ = dashboard.follow(2m)
+    expect dashboard.shown == get("/matches/derby").body
+    expect not dashboard.follow(20s)
+  })
+}
+
+test "dashboards that read at once, while gaps and outages come and go, end up with no warning" {
+  with_two_matches(() => {
+    // server/updates ends a stream whose check was held up for 20 ms, and its dashboard then opens
+    // another. That would hide a missed event, so this also runs with no such delays.
+    has_delays = each(false, true)
+    if not has_delays { sim.set_max_delay(1ms) }
+
+    opened = List.filled_by(3, _ => Dashboard())
+    simulate(only: [], () => {
+      (_, dashboards) = tasks.all(
+        () => for seq in [3, 5] {
+          Peers.drop_from_live([seq])
+          Peers.publish([in_cup("shot", 4), in_cup("pass", 5)])
+          wait(500ms)
+          Peers.break_down(:unavailable)
+          wait(500ms)
+          Peers.mend()
+        },
+        () => tasks.map_index(opened.size, index => {
+          wait(400ms * index)
+          var dashboard = copy opened[index]
+          for _ in 0..20 { _ = dashboard.follow(250ms) }
+          dashboard
+        }),
+      )
+
+      expect becomes_true(
+        35s,
+        () => get("/feed").int_at("applied_through") == 6 and not has_failure(),
+      )
+      for dashboard in dashboards {
+        var settled = copy dashboard
+        _ = settled.follow(20s)
+        if has_delays and settled.stream.next(1ms).end is :truncated {
+          settled = Dashboard()
+          _ = settled.follow(1s)
+        }
+
+        expect settled.shown == first_derby(stale: false)
+      }
+    })
   })
 }
