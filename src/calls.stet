@@ -87,6 +87,8 @@ pub fn Board.health(self, call: Call) -> Health {
 }
 
 pub fn Board.any_is_failing(self) -> Bool {
+  claim result == (@live.trouble is not none or @events.trouble is not none)
+
   Call.all.any(call => @health(call).trouble is not none)
 }
 

@@ -1,6 +1,8 @@
 // The warning on a sheet that its numbers may be behind.
 import ./calls { Calls }
+import ./event { Seq }
 import ./ledger { Ledger }
+import ./soundness { is_waiting }
 
 // How many times the warning has been seen to turn on or off, so it's odd while the warning is on.
 // Streams watch this and not the warning itself, which may come and go between two of their checks,
@@ -26,7 +28,19 @@ pub fn Look.begin() -> Look {
   Look { flips, is_failing: Calls.any_is_failing() }
 }
 
-pub fn Look.is_stale(self, ledger: Ledger) -> Bool { @is_failing or ledger.gap() is not none }
+pub fn Look.is_stale(self, ledger: Ledger) -> Bool {
+  // Numbers that are held up are never shown as current, and nothing else raises a false alarm.
+  claim result == (@is_failing or is_held_up(ledger))
+
+  @is_failing or ledger.gap() is not none
+}
+
+// The next event is missing, though a later one has arrived.
+spec fn is_held_up(ledger: Ledger) -> Bool {
+  is_waiting(ledger) and any seq: Seq {
+    seq > ledger.applied_through and ledger.entries.row(seq) is not none
+  }
+}
 
 // Call this before showing anyone what was seen. Returns the count that goes with it.
 pub fn Look.end(self, is_stale: Bool) -> Int {
