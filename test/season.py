@@ -224,6 +224,28 @@ def check_dashboards():
         stream.close()
 
 
+def check_warning():
+    """Dashboards on a finished match hear of a gap in another, and of its end."""
+    streams = [request("/matches/m0/live") for _ in range(50)]
+    assert all(hears_of_change(stream) for stream in streams)
+    sheet = get("/matches/m0")
+
+    def expect_told(stale):
+        began = time.monotonic()
+        for stream in streams:
+            assert hears_of_change(stream) and get("/matches/m0") == {**sheet, "stale": stale}
+        assert time.monotonic() - began < 20
+
+    event = {"type": "pass", "match": "final", "minute": 4, "player": "p1"}
+    oversized_pages.append([{**event, "seq": len(feed) + 2}])
+    expect_told(stale=True)
+    publish(**event)
+    publish(**event)
+    expect_told(stale=False)
+    for stream in streams:
+        stream.close()
+
+
 def check_many_returns():
     """Each player goes off and comes straight back on, so the sheet looks for an earlier play."""
     players = [f"p{n}" for n in range(10_000)]
@@ -275,6 +297,7 @@ def main():
         check_dashboards()
         check_sheets(fresh_sheets(feed))
         check_history()
+        check_warning()
         check_many_returns()
         check_bulky_backlog()
         check_largest_page()
