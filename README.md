@@ -21,7 +21,7 @@ Build it with `stet build`. This tries it with a file in place of the provider:
 
 It prints:
 
-    {"match":"derby","revision":3,"elapsed":9,"players":[{"player":"cy","goals":1,"assists":0,"shots":0,"passes":0,"minutes":9}]}
+    {"match":"derby","revision":3,"elapsed":9,"players":[{"player":"cy","goals":1,"assists":0,"shots":0,"passes":0,"minutes":9}],"stale":false}
 
 | Setting | Meaning |
 |-|-|
@@ -35,11 +35,11 @@ There's no sign-in, so anyone who can reach the server can read everything. No r
 
 | Route | Reply |
 |-|-|
-| `GET /matches/ID` | The match's sheet, as above. `revision` is the last event that concerned it, and `elapsed` is its latest minute |
-| `GET /matches/ID?at=N` | The whole sheet as it stood at N |
+| `GET /matches/ID` | The match's sheet, as above. `revision` is the last event that concerned it, `elapsed` is its latest minute, and `stale` warns that its numbers may be behind |
+| `GET /matches/ID?at=N` | The whole sheet as it stood at N. It has no `stale`, since this answer never changes |
 | `GET /changes?since=A&at=B` | The matches whose `elapsed` or lines differ between A and B, with just those lines. They're in order of id, up to 50 to a page |
 | `GET /matches/ID/events?since=A&at=B&player=P` | The match's events that were applied or retracted after A and by B, in order, up to 500 to a page. `player` is optional, and keeps those that name P |
-| `GET /matches/ID/live` | Server-sent events named `changed`, one at once and one at each new revision. A dashboard reads the sheet again at each |
+| `GET /matches/ID/live` | Server-sent events named `changed`, one at once, one at each new revision, and one within 20 seconds of `stale` turning on or off. A dashboard reads the sheet again at each, and opens the stream again if it ends |
 | `GET /matches` | Up to 200 ids in `matches`. Pass `next` as `?from=` for more |
 | `GET /feed` | The number that it has `applied_through`, how many events are `held` past a gap, that `gap`, the last 100 `unreadable` events that haven't been retracted, and `failures` |
 | `GET /healthz` | 200 while the server is up, even if the provider isn't |
@@ -48,6 +48,16 @@ There's no sign-in, so anyone who can reach the server can read everything. No r
 `events`. It says when that call's unbroken run of failures began, and what the latest one was:
 
     {"call":"live","since":"2027-01-07T12:00:05Z","reason":"no response arrived in time"}
+
+## When a sheet may be behind
+`stale` is true while `GET /feed` would show a `gap` or any entry in `failures`, and that's where to
+look for the cause. The feed has one sequence, so it's the same for every match, even one that has
+finished. A stale sheet still has the latest numbers that could be counted, and `revision` doesn't
+move when `stale` does. An unreadable event holds nothing up, so it doesn't make a sheet stale.
+
+False means only that no trouble is known. An event that was dropped from the end of the live feed
+isn't known of until it's found, by a later event or by the check that's made every 30 seconds. And
+after a restart, an outage isn't known of until a call has failed again.
 
 ## Checking an old report
 Note the sheet's `revision` in the report. Say that one was written on the derby above at revision 1,
@@ -134,6 +144,9 @@ Proved:
   That each route makes that check, and its reply from those events, is only tested.
 - Given two sheets' lines in order of id, the changed lines are just those that differ, in that
   order, each with the player's line before and after. Finding which matches changed is only tested.
+- The rule for `stale` says true just when a failure is noted for one of the two calls, or the next
+  event is missing though a later one has arrived. That a sheet is served with that answer, and that
+  it agrees with `GET /feed`, is only tested.
 - No route writes.
 - From the third failure in a row that's noted for a call, each one leaves its page smaller than was
   just asked for, down to one event. A success at least doubles it, up to 500. A run of failures
@@ -157,6 +170,9 @@ Only tested:
 - That a match that's listed can be fetched, for 1,110 ids made of dots, slashes and the like.
 - That the provider's Retry-After is heeded, and that a repeated bad event doesn't flood the log.
 - That an open dashboard is told of each new revision, and so ends up showing a fresh count.
+- That an open dashboard is told when `stale` turns on or off, and not when only its cause changes,
+  and ends up showing the right one, even if it read a warning that was soon over. These use scenes,
+  generated gaps and outages, and dashboards that read at once.
 - The list of matches, and the feed's count of held events and list of unreadable ones.
 - A season of 120,000 events through the built server, with a kill and 100 dashboards. It has
   substitutions, sendings off and their corrections, and each match's statistics are compared with a
@@ -164,8 +180,8 @@ Only tested:
 - That a sheet at any point is the one that was shown then, and a fresh count of the events up to it.
   That the changes between any two points are just how those sheets differ, and the events just those
   that were applied or retracted. These use generated feeds, and the first two that season too.
-- That a reply about history stays the same through corrections and a power loss, and that its pages
-  miss and repeat nothing while events arrive.
+- That a reply about history stays the same through corrections, a gap, an outage and a power loss,
+  and that its pages miss and repeat nothing while events arrive.
 - History on data that the last version without it saved.
 - That replies about history take under a second with 380 matches of 1,800 events, even if every
   match has a correction that changes nothing, and that events are counted meanwhile.
