@@ -120,41 +120,48 @@ control character, or a `.` or `..` path segment.
 | Any other, such as `full_time` | None. It only moves the match's clock. It's listed under its own name, or as `other` if that wouldn't do as a player's id or wasn't saved |
 
 ## What's proved, and what's tested
-The proofs about statistics run from the events as they were saved to the current sheet, before it's
-written as JSON. They start from an empty store and cover every change to it, and take Stet's store
-at its word. A sheet that's asked for with `at` is worked out another way, which is only tested.
+The proofs start from an empty store, cover every change to it, and take Stet's store at its word.
+They're about events that have been saved, and answers that have yet to be written as JSON. Reading
+the provider's events, and serving those answers, are only tested.
 
-Proved:
-- The goals, assists, shots and passes on a sheet equal a fresh count of the match's applied,
-  unretracted events. It lists just the players whom those events name, once each, in order of id.
-- A player's minutes are exactly those from kick-off, or from when they first came on, until they
-  were first substituted or sent off, or else until the latest minute of the match's counted events.
-  One who went off before ever coming on is taken to have started, and so is one who did both in one
-  minute, if an event at an earlier minute names them. So minutes never exceed the elapsed time, or
-  pass a substitution off or a sending off.
-- A sequence number that has already arrived changes nothing when it arrives again. No change
-  replaces or removes an event, or moves the feed's position back.
+An event is *held* from when it's saved until its turn comes, and is then *applied*. It *counts* if
+it's applied and hasn't been retracted.
+
+Proved of a current sheet:
+- Its goals, assists, shots and passes equal a fresh count of the match's events that count. It lists
+  just the players whom those events name, once each, in order of id.
+- A player's minutes run from kick-off, or from when they first came on. They end when the player was
+  first substituted or sent off, or else at `elapsed`. So they never exceed `elapsed`, or pass a
+  substitution off or a sending off.
+- A player who went off before ever coming on is taken to have started. So is one who first went off
+  and came on in the same minute, if an event at an earlier minute names them.
+- Its `revision` rises whenever its players, their numbers or `elapsed` change. That leaves out
+  `stale`, which can change at the same revision. Telling dashboards is only tested.
+- `stale` is true just when a call is failing, or the next event is missing though a later one has
+  arrived. Knowing whether a call is failing, and agreeing with `GET /feed`, are only tested.
+
+Proved of the feed:
+- An event whose number has already arrived changes nothing. No event is ever replaced or removed,
+  `applied_through` never goes back, and no route writes.
 - No event past a gap is counted. A gap is found whenever a held event waits for a missing one, and
   every number in it is missing.
-- Any change that leaves an event held adds a catch-up job, unless one is queued. That the job is
-  then in the queue is checked at every save, and what it does is only tested.
-- A match's revision rises whenever its sheet changes. Telling dashboards of that is only tested.
-- No later change alters which of the saved events counted at a point that has been reached, or which
-  retraction had taken one out by then. The check of `since` and `at` lets no later point through.
-  That each route makes that check, and its reply from those events, is only tested.
+- While an event is held, a job to fill the gap is added, unless one is found in the queue. Finding
+  it there, and what it does, are only tested.
+- From a call's third failure in a row, each failure makes its page smaller, down to one event. A
+  success at least doubles it, up to 500. A run of failures keeps the time that it began, until a
+  success ends it. Recording each try against the right call, and then asking for that size, are
+  only tested.
+
+Proved of history:
+- Nothing that arrives later alters which events counted at an earlier point, or which retraction had
+  taken one out by then. Working out an earlier sheet or a list of events from them is only tested.
+- The check of `since` and `at` never gives a point past `applied_through`. That each route makes
+  the check, and refuses such a point with 409, is only tested.
 - Given two sheets' lines in order of id, the changed lines are just those that differ, in that
   order, each with the player's line before and after. Finding which matches changed is only tested.
-- The rule for `stale` says true just when a failure is noted for one of the two calls, or the next
-  event is missing though a later one has arrived. That a sheet is served with that answer, and that
-  it agrees with `GET /feed`, is only tested.
-- No route writes.
-- From the third failure in a row that's noted for a call, each one leaves its page smaller than was
-  just asked for, down to one event. A success at least doubles it, up to 500. A run of failures
-  keeps the time that it began, until a success ends it. That each try is noted for its own call,
-  and that the next asks for that size, is only tested.
 
 Checked at every save, which is refused otherwise:
-- A catch-up job is queued while any event is held.
+- The job to fill a gap is found in the queue while any event is held.
 - An event is never replaced or removed.
 
 Only tested:
