@@ -7,31 +7,12 @@ import server/scenarios {
 import ./fake_provider {
   FakeProvider, Flaw, Outage, foul, full_time, goal, pass, play, retraction, substitution,
 }
+import ./scene {
+  applied_through, catches_up, failing_calls, failures, from_now, passes, sizes_asked, stat,
+  with_server,
+}
 
 with scenarios, Peers = FakeProvider.new()
-
-fn with_server(scene: fn()) {
-  scenarios.run(main, settings: ["FEED_URL={peer_address("provider")}"], scene)
-}
-
-fn applied_through() -> Int { anonymous().get("/feed").int_at("applied_through") }
-
-fn catches_up(seq: Int, time: Duration = 2s) -> Bool {
-  becomes_true(time, () => applied_through() == seq)
-}
-
-// One field of each entry in the feed's list of failures.
-fn failures(field: Str) -> List<Text> {
-  status = anonymous().get("/feed")
-  List.filled_by(status.int_at("failures.size"), i => status.text_at("failures.{i}.{field}"))
-}
-
-fn failing_calls() -> List<Text> { failures("call") }
-
-// One statistic of the derby's player at `index`.
-fn stat(index: Int, name: Str) -> Int {
-  anonymous().get("/matches/derby").int_at("players.{index}.{name}")
-}
 
 test "a new server has applied nothing" {
   with_server(() => {
@@ -98,8 +79,6 @@ test "the provider's token goes to the provider, and not to the log" {
   })
 }
 
-fn passes(count: Int) -> List<Text> { List.filled(count, pass(1, "ann")) }
-
 test "each gap is asked for once, and what follows the last event every 30 seconds" {
   with_server(() => {
     Peers.drop_from_live([1, 3, 4])
@@ -131,8 +110,6 @@ test "a gap that the provider can't fill is asked for until it can, even days la
     expect stat(0, "passes") == 4
   })
 }
-
-fn from_now(time: Duration) -> Moment { Moment.from_ms(checkpoint().at) + time }
 
 test "a gap isn't asked for again while the provider has said to wait" {
   with_server(() => {
@@ -531,10 +508,6 @@ test "events that the live feed dropped from its end are found in one check, how
     Peers.publish(passes(10))
     expect catches_up(5, 35s)
   })
-}
-
-fn sizes_asked(route: Str, after: Moment) -> List<Int> {
-  Peers.asked.filter(it => it.route == route and it.at >= after).map(it => it.size)
 }
 
 test "once an outage is over, one small page shows it, and the rest are full" {
