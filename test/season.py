@@ -109,8 +109,8 @@ def current_sheet(match):
     return sheet
 
 
-def start(feed_url):
-    settings = {**os.environ, "FEED_URL": feed_url}
+def start(feed_url, **more_settings):
+    settings = {**os.environ, "FEED_URL": feed_url, **more_settings}
     server = subprocess.Popen([os.environ["PROGRAM"]], env=settings, stdout=subprocess.PIPE)
     assert server.stdout.readline(), "the server didn't start"
     return server
