@@ -1,7 +1,10 @@
 // Watches the real server while its disk won't take the provider's events.
-import server/scenarios { Peers, anonymous, becomes_true, consistently, set_disk_fault, wait }
+import sim
+import server/scenarios {
+  DiskFault, Peers, anonymous, becomes_true, consistently, set_disk_fault, wait,
+}
 import ./fake_provider { FakeProvider }
-import ./scene { catches_up, failing_calls, failures, passes, stat, with_server }
+import ./scene { catches_up, failing_calls, failures, from_now, passes, stat, with_server }
 
 with scenarios, Peers = FakeProvider.new()
 
@@ -53,5 +56,72 @@ test "dropped events that can't be saved show until they are, though the live fe
     set_disk_fault(:ok)
     expect becomes_true(1m, () => not says_it_cant_save())
     expect stat(0, "passes") == 301 and failing_calls().is_empty() and not is_stale()
+  })
+}
+
+// What the provider does next.
+type Step =
+  | publishes
+  | publishes_but_drops
+  | opens_a_gap
+  | stops_withholding
+  | repeats_the_first
+  | breaks_down
+  | mends
+
+table Drive | fault: DiskFault {
+  full      | :full
+  broken    | :error
+  working   | :ok
+}
+
+type Seconds = Int where 5 <= it <= 40
+type Steps = List<(Step, Drive, Seconds)> where 2 <= it.size <= 8
+
+fn sent_by(time: Moment) -> Int { Peers.first_sent.count((_, sent_at) => sent_at <= time) }
+
+// This goes by the provider's own record of what it has sent.
+fn expect_unsaved_events_to_show() {
+  status = anonymous().get("/feed")
+  saved = status.int_at("applied_through") + status.int_at("held")
+  if saved < sent_by(from_now(0s) - 10s) { expect says_it_cant_save() }
+  if saved == Peers.first_sent.size { expect not failing_calls().has("save") }
+}
+
+test "whatever the disk does, the feed has a save failure just while a sent event isn't saved" (
+  steps: Steps,
+) {
+  with_one_pass(() => {
+    // The status has to be read at one moment, and not at the very moment of a call.
+    sim.set_max_delay(0ms)
+    wait(125ms)
+    var published = 1
+    for (step, drive, seconds) in steps {
+      set_disk_fault(drive.fault, optional: true)
+      match step {
+        :publishes => {}
+        :publishes_but_drops => Peers.drop_from_live([published + 1, published + 2])
+        :opens_a_gap => Peers.withhold(published + 1)
+        :stops_withholding => Peers.stop_withholding()
+        :repeats_the_first => Peers.keep_sending(1, passes(1)[0])
+        :breaks_down => Peers.break_down(:unavailable)
+        :mends => Peers.mend()
+      }
+
+      if step is :publishes | :publishes_but_drops | :opens_a_gap {
+        Peers.publish(passes(2))
+        published += 2
+      }
+
+      for _ in 0..4 {
+        wait(250ms * seconds)
+        expect_unsaved_events_to_show()
+      }
+    }
+
+    set_disk_fault(:ok)
+    Peers.mend()
+    Peers.stop_withholding()
+    expect becomes_true(2m, () => stat(0, "passes") == published and not is_stale())
   })
 }

@@ -30,6 +30,7 @@ pub shared type FakeProvider {
   ms_per_event: Int = 0,
   outage: Outage? = none,
   pub readonly asked: List<Asked> = [],
+  pub readonly first_sent: Map<Int, Moment> = Map(),  // when each event was first put on a page
 }
 
 pub fn FakeProvider.new() -> FakeProvider { FakeProvider {} }
@@ -104,7 +105,7 @@ fn FakeProvider.answer(edit self, request: PeerRequest) -> FakeResponse {
         if not @dropped.has(seq) { seqs.push(seq) }
       }
 
-      @page(seqs, @repeats)
+      @page(seqs, @repeats, request.at)
     }
     ["GET", "events"] => {
       from = number(request, "from")
@@ -115,13 +116,13 @@ fn FakeProvider.answer(edit self, request: PeerRequest) -> FakeResponse {
         if not @withheld.has(seq) { seqs.push(seq) }
       }
 
-      @page(seqs, [])
+      @page(seqs, [], request.at)
     }
     else => FakeResponse { status: 404 }
   }
 }
 
-fn FakeProvider.page(self, seqs: [Int], repeats: [Text]) -> FakeResponse {
+fn FakeProvider.page(edit self, seqs: [Int], repeats: [Text], now: Moment) -> FakeResponse {
   var events = List<Text>(), status = 200, delay_ms = seqs.size * @ms_per_event
   for seq in seqs {
     var event = copy @published[seq - 1]
@@ -134,6 +135,7 @@ fn FakeProvider.page(self, seqs: [Int], repeats: [Text]) -> FakeResponse {
     }
 
     events.push(event)
+    if not @first_sent.has(seq) { @first_sent[seq] = now }
   }
 
   events.extend(repeats)
