@@ -1,9 +1,7 @@
 # Notes
 
 ## Open questions about the spec
-- Should a sheet that's asked for with `at` have `stale`? Rules 10 and 13 clash there: a true
-  `stale` would change an answer that's promised for good, and a fixed false would be wrong during
-  an outage, and would change the answers that were already given. So it has no such field.
+None.
 
 ## Rules that must always hold
 1. Every statistic is what a fresh count of the match's unretracted events gives.
@@ -19,12 +17,14 @@
 9. While the provider's calls are failing, `GET /feed` says so. It never shows the token, the
    provider's address or the text of its reply.
 10. History never changes: once a request with `at` is answered 200, it gets that answer for good,
-    whatever arrives later, and after a restart.
+    whatever arrives later, and after a restart. So such a sheet has no `stale`.
 11. A sheet at N is what a fresh count of events 1 to N gives, by all of the other rules.
 12. Making the listed changes to the sheets at `since` gives exactly the players and `elapsed` of
     those at `at`.
 13. A current sheet is stale exactly when `GET /feed` would show a gap or a failure.
 14. An open dashboard ends up showing the right `stale`, even if no further event arrives.
+15. While events that the provider has sent can't be saved, `GET /feed` says so, without naming a
+    file or a folder, and every current sheet is stale.
 
 ## Other rules that a user would notice
 - The provider's API is as in README.md. The whole feed has one sequence, which starts at 1, so a
@@ -61,6 +61,9 @@
   hold up the other of its two calls, and a restart cuts it short.
 - A failure's `since` is when the first of its tries ended. A page that was read is a success, even
   if it's empty, doesn't fill the gap or then can't be saved. A restart empties the list.
+- A save that has taken 5 seconds counts as failing, though it goes on.
+- Events that couldn't be saved aren't kept, but are read again. So `save` stays in `failures` until
+  the provider has sent each of them again, even if the disk is mended sooner.
 - The provider's minutes are taken as given, so stoppage time counts only as far as they show it.
 - Being sent off ends a player's minutes, as a substitution does.
 - Only a player's first spell counts, so one who goes off and comes back on gains no more minutes.

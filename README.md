@@ -42,12 +42,15 @@ There's no sign-in, so anyone who can reach the server can read everything. No r
 | `GET /matches/ID/live` | Server-sent events named `changed`, one at once, one at each new revision, and one within 20 seconds of `stale` turning on or off. A dashboard reads the sheet again at each, and opens the stream again if it ends |
 | `GET /matches` | Up to 200 ids in `matches`. Pass `next` as `?from=` for more |
 | `GET /feed` | The number that it has `applied_through`, how many events are `held` past a gap, that `gap`, the last 100 `unreadable` events that haven't been retracted, and `failures` |
-| `GET /healthz` | 200 while the server is up, even if the provider isn't |
+| `GET /healthz` | 200 while the server is up, even if the provider isn't or nothing can be saved |
 
 `failures` has an entry for each of the provider's two calls whose latest try failed, `live` before
 `events`. It says when that call's unbroken run of failures began, and what the latest one was:
 
     {"call":"live","since":"2027-01-07T12:00:05Z","reason":"no response arrived in time"}
+
+While events that the provider has sent can't be saved, as when the disk or memory is full, it has a
+last entry whose `call` is `save`. That shows within 10 seconds, and stays until they're saved.
 
 ## When a sheet may be behind
 `stale` is true while `GET /feed` would show a `gap` or any entry in `failures`, and that's where to

@@ -59,6 +59,18 @@ test "dropped events that can't be saved show until they are, though the live fe
   })
 }
 
+test "a disk that hangs shows as one that refuses does" {
+  with_one_pass(() => {
+    set_disk_fault(:slow(40s))
+    Peers.publish(passes(300))
+    expect becomes_true(10s, says_it_cant_save)
+    expect failures("reason") == ["saving is taking too long"]
+
+    set_disk_fault(:ok)
+    expect catches_up(301, 1m) and failing_calls().is_empty()
+  })
+}
+
 // What the provider does next.
 type Step =
   | publishes

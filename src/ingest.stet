@@ -11,6 +11,7 @@ import ./catch_up { CatchUp }
 import ./event { Seq, max_seq }
 import ./provider { Delivery, Provider }
 import ./state { State, database }
+import ./unsaved { Unsaved, while_saving }
 
 const poll_interval = 500ms
 const end_check_interval = 30s
@@ -99,20 +100,25 @@ fn keep_catching_up(edit state: State, edit _tx: Tx, _job: Text, _outcome: ()) {
 
 // It's safe to save the same events again, or from several tasks at once.
 fn save(delivery: Delivery) {
-  for batch in delivery.events.entry_list().chunks(batch_size) {
-    database.change(rules.no_caller(), (state, tx) => {
-      for entry in batch {
-        // The live feed sends a held event again at every poll, so only its first arrival is
-        // logged.
-        if delivery.faults.get(entry.key) is some(fault)
-            and not state.ledger.entries.has(entry.key) {
-          tx.log_after_commit("event {entry.key} can't be read: {fault}")
-        }
+  awaited = database.state().ledger.awaited(delivery.events.keys())
+  for batch in awaited.chunks(batch_size) {
+    while_saving(awaited, () => save_batch(delivery, batch))
+  }
 
-        state.ledger.receive(entry.key, entry.value)
+  Unsaved.forget_saved(database.state().ledger)
+}
+
+fn save_batch(delivery: Delivery, seqs: [Seq]) {
+  database.change(rules.no_caller(), (state, tx) => {
+    for seq in seqs {
+      // Two tasks may bring an event at once, and only its first arrival is logged.
+      if delivery.faults.get(seq) is some(fault) and not state.ledger.entries.has(seq) {
+        tx.log_after_commit("event {seq} can't be read: {fault}")
       }
 
-      state.ledger.apply_ready(batch_size)
-    })
-  }
+      state.ledger.receive(seq, delivery.events[seq])
+    }
+
+    state.ledger.apply_ready(batch_size)
+  })
 }

@@ -182,6 +182,13 @@ pub fn Ledger.plays_lost(self, match_id: MatchId, span: Span) -> List<Play> {
   retracted.to_list().filter(it => it.0 <= span.since).map(it => it.1.indexed_play())
 }
 
+// Whether this event has yet to be saved, or its turn has come and it has yet to be applied.
+pub fn Ledger.awaits(self, seq: Seq) -> Bool {
+  not @entries.has(seq) or seq == @applied_through + 1
+}
+
+pub fn Ledger.awaited(self, seqs: [Seq]) -> List<Seq> { seqs.filter(seq => @awaits(seq)) }
+
 pub fn Ledger.held_count(self) -> Int { @entries.size() - @applied_through }
 
 // Whether any event has arrived and not yet been applied.

@@ -14,6 +14,7 @@ import ./ingest
 import ./provider { Provider }
 import ./routes
 import ./state { database }
+import ./unsaved { Unsaved, Waiting }
 import ./warning { FlipCount, Flips }
 
 fn add_routes(edit router: http.Router<()>) {
@@ -35,7 +36,10 @@ fn main() {
   // Check the settings first, since opening the data may upgrade it, and that can't be undone.
   http_config.validate(host)
   provider = Provider.from_settings()
-  with saved_state.Store = database.open(), Calls = Board.new(), Flips = FlipCount.new() {
+  with saved_state.Store = database.open(),
+      Calls = Board.new(),
+      Unsaved = Waiting.new(),
+      Flips = FlipCount.new() {
     cores.each(config.core_count(port), _ => {
       with settings.Given = settings.give(provider), Http = client.new_pool() {
         http.serve(

@@ -15,6 +15,7 @@ import ./ledger { Gap, Ledger, Position, Span }
 import ./past_sheet { sheet_at }
 import ./sheet { Sheet, sheet_for }
 import ./state { database }
+import ./unsaved { Unsaved }
 import ./warning { Look }
 
 pub fn add_routes(edit router: http.Router<()>) {
@@ -26,7 +27,11 @@ pub fn add_routes(edit router: http.Router<()>) {
   router.read("GET /changes", list_changes)
 }
 
-data Failure { call: Call, since: time.Timestamp, reason: Text }
+data Failure { call: Text, since: time.Timestamp, reason: Text }
+
+fn Failure.new(call: Str, since: Moment, reason: Str) -> Failure {
+  Failure { call, since: time.Timestamp.of(since.round_down(1s)), reason }
+}
 
 data FeedStatus {
   applied_through: Int,
@@ -39,7 +44,7 @@ data FeedStatus {
 FeedStatus is Json { writes_null = true }
 
 fn show_feed(_: Anyone, request: Request) -> FeedStatus {
-  failures = Call.all.filter_map(call => latest_failure(call))
+  failures = list_failures()
   database.read(request, state => FeedStatus {
     applied_through: state.ledger.applied_through,
     held: state.ledger.held_count(),
@@ -49,13 +54,17 @@ fn show_feed(_: Anyone, request: Request) -> FeedStatus {
   })
 }
 
-fn latest_failure(call: Call) -> Failure? {
-  trouble = try Calls.health(call).trouble
-  Failure {
-    call,
-    since: time.Timestamp.of(trouble.since.round_down(1s)),
-    reason: trouble.fault.reason(),
+fn list_failures() -> List<Failure> {
+  var failures = Call.all.filter_map(call => {
+    trouble = try Calls.health(call).trouble
+    Failure(call.name, trouble.since, trouble.fault.reason())
+  })
+
+  if Unsaved.stoppage() is some(stoppage) {
+    failures.push(Failure("save", stoppage.since, stoppage.fault.reason))
   }
+
+  failures
 }
 
 const matches_per_page = 200

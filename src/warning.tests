@@ -1,6 +1,7 @@
 import ./calls { Board }
+import ./unsaved { Waiting }
 
-with Calls = Board.new(), Flips = FlipCount.new()
+with Calls = Board.new(), Unsaved = Waiting.new(), Flips = FlipCount.new()
 
 test "looks that overlap count one flip once, whichever ends first" {
   (slow, first, second) = (Look.begin(), Look.begin(), Look.begin())

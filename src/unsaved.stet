@@ -1,0 +1,83 @@
+// The events that the provider has sent, and that the store hasn't taken in.
+import error
+import tasks
+import ./event { Seq }
+import ./ledger { Ledger }
+import ./state { database }
+
+// Anyone can read a reason, so it isn't taken from the error, which may name a file.
+pub table SaveFault | reason: Str {
+  memory_full       | "memory is full"
+  disk_full         | "the disk is full"
+  too_slow          | "saving is taking too long"
+  other             | "events couldn't be saved"
+}
+
+// An unbroken stretch of time with unsaved events. `fault` is that of the latest try.
+pub data Stoppage { since: Moment, fault: SaveFault }
+
+// It's only kept in memory, and all tasks and cores share it.
+pub locked port Unsaved = Waiting { stoppage, note_failure, forget_saved }
+
+pub type Waiting { seqs: Set<Seq> = Set(), latest: Stoppage? = none }
+  claim (@latest is none) == @seqs.is_empty()
+
+pub fn Waiting.new() -> Waiting { Waiting {} }
+
+pub fn Waiting.stoppage(self) -> Stoppage? { @latest }
+
+pub fn Waiting.note_failure(edit self, seqs: [Seq], fault: SaveFault, now: Moment) {
+  claim every seq: Seq { @seqs.has(seq) == ((old @seqs).has(seq) or seqs.has(seq)) }
+  claim if old @latest is some(stoppage) { @latest?.since == stoppage.since }
+
+  if seqs.is_empty() { return }
+  @seqs.extend(seqs)
+  @latest = Stoppage { since: @latest?.since else now, fault }
+}
+
+// This goes by the ledger, since a save that failed may have been made, by this task or another.
+pub fn Waiting.forget_saved(edit self, ledger: Ledger) {
+  claim every seq: Seq {
+    @seqs.has(seq) == ((old @seqs).has(seq) and ledger.awaits(seq))
+  }
+
+  claim @latest is none or @latest == old @latest
+
+  @seqs.retain(seq => ledger.awaits(seq))
+  if @seqs.is_empty() { @latest = none }
+}
+
+// A disk that has hung gives no error.
+const time_to_save = 5s
+
+// Makes a change that takes in some of these events. If it doesn't, they're all noted as unsaved.
+pub fn while_saving(seqs: [Seq], change: concurrent fn() fails error.Error) fails error.Error {
+  tasks.cancel_when(
+    // When memory is full, work may be stopped outright, which skips any `catch` inside it.
+    () => tasks.isolated(count_frozen: false, change) catch e {
+      match e {
+        error.Error(refusal) => {
+          note(seqs, fault_of(refusal.cause))
+          fail refusal
+        }
+        tasks.StopReport(stop) => {
+          note(seqs, if stop.reason is :memory { :memory_full } else { :other })
+          fail error.other("saving was stopped: {stop}")
+        }
+      }
+    },
+    () => while tasks.sleep(time_to_save) is :woke { note(seqs, :too_slow) },
+  )
+}
+
+fn note(seqs: [Seq], fault: SaveFault) {
+  Unsaved.note_failure(database.state().ledger.awaited(seqs), fault, Clock.now())
+}
+
+fn fault_of(cause: error.Cause) -> SaveFault {
+  match cause {
+    :no_memory => :memory_full
+    :full => :disk_full
+    else => :other
+  }
+}
