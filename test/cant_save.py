@@ -14,9 +14,9 @@ from season import feed, get, publish, start, start_provider, wait_until_applied
 WATCH_SECONDS = int(os.environ.get("WATCH_SECONDS", 15))
 
 
-def publish_passes(count):
+def publish_passes(count, **extra):
     for _ in range(count):
-        publish(type="pass", match="m", minute=1, player="al")
+        publish(type="pass", match="m", minute=1, player="al", **extra)
 
 
 @contextlib.contextmanager
@@ -63,5 +63,13 @@ def check_full_memory():
         assert watch_counting_stop(WATCH_SECONDS)["failures"][-1]["reason"] == "memory is full"
 
 
+def check_page_that_doesnt_fit():
+    """There's room for these events, but not for a full page of them as they're sent."""
+    with server_with_one_pass("bulky", STET_MEMORY="24M"):
+        publish_passes(1_000, note="x" * 25_000)
+        wait_until_applied(len(feed), seconds=20)
+
+
 check_removed_folder()
+check_page_that_doesnt_fit()
 check_full_memory()

@@ -116,10 +116,10 @@ def start(feed_url, **more_settings):
     return server
 
 
-def wait_until_applied(seq):
+def wait_until_applied(seq, seconds=120):
     began = time.monotonic()
     while (status := get("/feed"))["applied_through"] < seq:
-        assert time.monotonic() - began < 120, f"stuck at {status}"
+        assert time.monotonic() - began < seconds, f"stuck at {status}"
         time.sleep(0.02)
     print(f"reached {seq} in {time.monotonic() - began:.1f} s")
 
