@@ -49,9 +49,9 @@ None.
 - NaN and Infinity are read as null, and comments and trailing commas are skipped.
 - If the live feed drops its latest events, they're found by a check that's made every 30 seconds.
   While its pages are small and bring events, it goes on to the next at once.
-- A page that's too slow, too large, cut off or not JSON is followed by one a quarter of its size,
-  down to one event. In the first 20 seconds of a call's failures, that's asked for at once. Any
-  other failure shrinks the page too, from the third in a row.
+- A page that's too slow, too large for the limit or for memory, cut off or not JSON is followed by
+  one a quarter of its size, down to one event. In the first 20 seconds of a call's failures, that's
+  asked for at once. Any other failure shrinks the page too, from the third in a row.
 - Each page that's read doubles the size, up to 500. If even a page of one had failed, it goes
   straight back to 500.
 - An event that can't be had even alone is missing, and not unreadable. It holds up every match,

@@ -7,12 +7,20 @@ pub const full_page = 500
 pub type PageSize = Int where 1 <= it <= full_page
 
 // Why a try failed.
-pub type Fault = too_slow | too_large | cut_off | bad_page | status(u16) | no_connection | hung_up
+pub type Fault =
+  | too_slow
+  | too_large
+  | no_room
+  | cut_off
+  | bad_page
+  | status(u16)
+  | no_connection
+  | hung_up
 
 // Whether the page itself is the likely cause, so that a smaller one may do better.
 table Fault.is_of_page(self) -> Bool {
-  :too_slow or :too_large or :cut_off or :bad_page => true
-  :status(_) or :no_connection or :hung_up         => false
+  :too_slow or :too_large or :no_room or :cut_off or :bad_page => true
+  :status(_) or :no_connection or :hung_up                     => false
 }
 
 // Anyone can read this, so it has none of the provider's words.
@@ -20,6 +28,7 @@ pub fn Fault.reason(self) -> Text {
   match self {
     :too_slow => "no response arrived in time"
     :too_large => "the response was too large"
+    :no_room => "the response didn't fit in memory"
     :cut_off => "the response was cut off"
     :bad_page => "the response wasn't a page of events in JSON"
     :status(status) => "the provider answered with status {status}"

@@ -43,24 +43,38 @@ fn Provider.fetch(self, call: Call, wanted: PageSize, path: fn(PageSize) -> Url)
   loop {
     heed_wait(call)
     size = min(wanted, Calls.health(call).page_size)
-    sent = @api.send(path(size), web.Request {})
-    fault = fault_if_unread(sent)
-    delivery = parse_page(sent.require_success(web.Request {}).body) catch e {
-      if tasks.is_canceled() { fail e }
+    delivery = @read_page(path(size)) catch Miss { fault, problem } {
+      if tasks.is_canceled() { fail problem }
       tries_again = Calls.note_failure(call, size, fault, Clock.now())
-      if e.wait() > 0s {
-        Log.line("the provider said to wait {e.wait()}")
-        Calls.put_off(call, Clock.monotonic() + e.wait())
+      if problem.wait() > 0s {
+        Log.line("the provider said to wait {problem.wait()}")
+        Calls.put_off(call, Clock.monotonic() + problem.wait())
         heed_wait(call)
       }
 
-      if not tries_again { fail e }
-      Log.line("asking the provider for fewer than {size} events: {e}")
+      if not tries_again { fail problem }
+      Log.line("asking the provider for fewer than {size} events: {problem}")
       continue
     }
 
     Calls.note_success(call)
     return Delivery { ..delivery, is_small: size < full_page }
+  }
+}
+
+data Miss { fault: Fault, problem: error.Error }
+
+// Work that runs out of memory is stopped outright, so this is isolated to find out about that.
+fn Provider.read_page(self, path: Url) -> Delivery fails Miss {
+  tasks.isolated(() => {
+    sent = @api.send(path, web.Request {})
+    fault = fault_if_unread(sent)
+    parse_page(sent.require_success(web.Request {}).body) catch problem {
+      fail Miss { fault, problem }
+    }
+  }) catch tasks.StopReport(stop) {
+    fault: Fault = if stop.reason is :memory { :no_room } else { :bad_page }
+    fail Miss { fault, problem: error.other("reading the provider's page was stopped: {stop}") }
   }
 }
 
