@@ -63,7 +63,8 @@ None.
   if it's empty, doesn't fill the gap or then can't be saved. A restart empties the list.
 - A save that has taken 5 seconds counts as failing, though it goes on.
 - Events that couldn't be saved aren't kept, but are read again. So `save` stays in `failures` until
-  the provider has sent each of them again, even if the disk is mended sooner.
+  the provider has sent each of them again, even if the disk is mended sooner. If memory was full, it
+  also stays until a page has nothing new, since a page may still fit now and then.
 - The provider's minutes are taken as given, so stoppage time counts only as far as they show it.
 - Being sent off ends a player's minutes, as a substitution does.
 - Only a player's first spell counts, so one who goes off and comes back on gains no more minutes.

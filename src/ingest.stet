@@ -105,7 +105,7 @@ fn save(delivery: Delivery) {
     while_saving(awaited, () => save_batch(delivery, batch))
   }
 
-  Unsaved.forget_saved(database.state().ledger)
+  Unsaved.note_success(database.state().ledger, is_caught_up: awaited.is_empty())
 }
 
 fn save_batch(delivery: Delivery, seqs: [Seq]) {

@@ -17,10 +17,10 @@ pub table SaveFault | reason: Str {
 pub data Stoppage { since: Moment, fault: SaveFault }
 
 // It's only kept in memory, and all tasks and cores share it.
-pub locked port Unsaved = Waiting { stoppage, note_failure, forget_saved }
+pub locked port Unsaved = Waiting { stoppage, note_failure, note_success }
 
 pub type Waiting { seqs: Set<Seq> = Set(), latest: Stoppage? = none }
-  claim (@latest is none) == @seqs.is_empty()
+  claim @seqs.is_empty() or @latest is not none
 
 pub fn Waiting.new() -> Waiting { Waiting {} }
 
@@ -36,15 +36,19 @@ pub fn Waiting.note_failure(edit self, seqs: [Seq], fault: SaveFault, now: Momen
 }
 
 // This goes by the ledger, since a save that failed may have been made, by this task or another.
-pub fn Waiting.forget_saved(edit self, ledger: Ledger) {
+pub fn Waiting.note_success(edit self, ledger: Ledger, is_caught_up: Bool) {
   claim every seq: Seq {
     @seqs.has(seq) == ((old @seqs).has(seq) and ledger.awaits(seq))
   }
 
   claim @latest is none or @latest == old @latest
+  claim if @seqs.is_empty() and is_caught_up { @latest is none }
 
   @seqs.retain(seq => ledger.awaits(seq))
-  if @seqs.is_empty() { @latest = none }
+
+  // Memory that's full still lets a page in now and then, so one page doesn't show that there's
+  // room.
+  if @seqs.is_empty() and (is_caught_up or @latest?.fault != :memory_full) { @latest = none }
 }
 
 // A disk that has hung gives no error.

@@ -37,30 +37,33 @@ def says_it_cant_save(status):
 
 
 def watch_counting_stop(seconds):
-    """Returns the status once counting has stood still for that long, and the warning is on."""
+    """The warning comes within 10 seconds of the last event counted, and then stays, unchanged."""
     status, moved_at = get("/feed"), time.monotonic()
-    while time.monotonic() - moved_at < seconds:
-        time.sleep(0.1)
-        was, is_stale, status = status, get("/matches/m")["stale"], get("/feed")
+    while not says_it_cant_save(status):
+        assert time.monotonic() - moved_at < 10, f"nothing says why: {status}"
+        time.sleep(0.05)
+        was, status = status, get("/feed")
         if status["applied_through"] > was["applied_through"]:
             moved_at = time.monotonic()
-        elif time.monotonic() - moved_at > 9 or says_it_cant_save(was):
-            assert says_it_cant_save(status) and is_stale, f"nothing says why: {status}"
-    assert status["applied_through"] < len(feed)
-    return status
+
+    warning, warned_at = status["failures"][-1], time.monotonic()
+    while time.monotonic() - warned_at < seconds:
+        assert get("/feed")["failures"][-1:] == [warning] and get("/matches/m")["stale"]
+        time.sleep(0.05)
+    return warning
 
 
 def check_removed_folder():
     with server_with_one_pass("removed-folder"):
         shutil.rmtree("removed-folder")
         publish_passes(300)
-        assert "removed-folder" not in json.dumps(watch_counting_stop(10))
+        assert "removed-folder" not in json.dumps(watch_counting_stop(2))
 
 
 def check_full_memory():
     with server_with_one_pass("full", STET_MEMORY="24M"):
         publish_passes(600_000)
-        assert watch_counting_stop(WATCH_SECONDS)["failures"][-1]["reason"] == "memory is full"
+        assert watch_counting_stop(WATCH_SECONDS)["reason"] == "memory is full"
 
 
 def check_page_that_doesnt_fit():
