@@ -21,3 +21,41 @@ test "three matches that the live feed dropped are counted at the first check, w
     expect sizes_asked("events", after: settled_at).size == 2
   })
 }
+
+// What the provider does once the check has read its first page.
+type Hitch = nothing | busy | rate_limit | bad_page | late_event | slow_pages
+
+type Dropped = Int where 1 <= it <= 1_600
+
+test "once a check finds dropped events, the rest come as fast as the provider sends them" (
+  count: Dropped,
+  is_whole_pages: Bool,
+  hitch: Hitch,
+) {
+  with_server(() => {
+    total = if is_whole_pages { count.round_up(500) } else { count }
+    if hitch is :late_event and total > 1 { Peers.withhold(min(total - 1, 250)) }
+    publish_and_drop(total, from: 1)
+    Peers.slow_down(1ms)
+    wait(30s)
+    expect becomes_true(1s, () => not Peers.ranges_asked.is_empty())
+    match hitch {
+      :busy => Peers.break_down(:unavailable)
+      :rate_limit => Peers.pause("events", 429, until: from_now(2s))
+      :bad_page => Peers.break_down(:error_page)
+      :slow_pages => Peers.slow_down(5ms)
+      :nothing | :late_event => {}
+    }
+
+    wait(2s)
+    Peers.mend()
+    Peers.stop_withholding()
+    expect catches_up(total, 10s)
+
+    // A check that finds nothing is one call, every 30 seconds.
+    wait(5s)
+    settled_at = from_now(0s)
+    wait(1m)
+    expect sizes_asked("events", after: settled_at).size == 2
+  })
+}
