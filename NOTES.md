@@ -48,7 +48,8 @@ None.
   stands for such text. Bytes that aren't UTF-8 do no harm in a field that isn't read.
 - NaN and Infinity are read as null, and comments and trailing commas are skipped.
 - If the live feed drops its latest events, they're found by a check that's made every 30 seconds.
-  While its pages are small and bring events, it goes on to the next at once.
+  While its pages bring new events, it goes on to the next at once, or as soon as any gap is filled.
+  If a call then fails, it's made again after a pause that doubles from half a second to 30.
 - A page that's too slow, too large for the limit or for memory, cut off or not JSON is followed by
   one a quarter of its size, down to one event. In the first 20 seconds of a call's failures, that's
   asked for at once. Any other failure shrinks the page too, from the third in a row.

@@ -105,7 +105,8 @@ events, and for fewer, down to one, while its pages can't be read.
 - `GET /live?after=N&limit=L` has up to L events after number N, and is polled twice a second. It
   may drop, repeat or reorder them.
 - `GET /events?from=A&to=B` has those numbered A to B, including both, as far as they exist. It's
-  called to fill a gap, and every 30 seconds for any events after the last one that arrived.
+  called to fill a gap, and every 30 seconds for any events after the last one that arrived. Once
+  that finds some, it's called until a page has nothing new.
 
 Every event has a `seq` and a `type`. All but a retraction have a `match` and a whole `minute`. The
 ids of matches and players are texts of 1 to 200 bytes. An optional field may be null, and so may an

@@ -1,7 +1,7 @@
 // Watches the real server find events that the live feed dropped from its end.
 import server/scenarios { Peers, becomes_true, wait }
-import ./fake_provider { FakeProvider }
-import ./scene { catches_up, from_now, passes, sizes_asked, stat, with_server }
+import ./fake_provider { FakeProvider, Outage }
+import ./scene { catches_up, from_now, passes, shortest_pause, sizes_asked, stat, with_server }
 
 with scenarios, Peers = FakeProvider.new()
 
@@ -57,5 +57,18 @@ test "once a check finds dropped events, the rest come as fast as the provider s
     settled_at = from_now(0s)
     wait(1m)
     expect sizes_asked("events", after: settled_at).size == 2
+  })
+}
+
+test "an outage that begins during a catch-up brings no extra checks after its first minute" {
+  with_server(() => {
+    publish_and_drop(1_000, from: 1)
+    Peers.slow_down(2ms)
+    wait(30_500ms)
+    Peers.break_down(each(Outage.all))
+    wait(1m)
+    settled_at = from_now(0s)
+    wait(2m)
+    expect shortest_pause("events", after: settled_at) is some(pause) and pause >= 30s
   })
 }

@@ -57,37 +57,50 @@ fn poll() -> Bool fails error.Error {
   // This asks from the last event applied and not the highest seen, so that one event with a wildly
   // wrong number can't hide all that follow it.
   position = database.state().ledger.applied_through
-  save(settings.Given<Provider>.get().live(position))
+  _ = save(settings.Given<Provider>.get().live(position))
   database.state().ledger.applied_through > position
 }
 
 // If the live feed drops its latest events, no gap shows until another comes, perhaps days later.
 fn keep_checking_the_end() {
-  while tasks.sleep(end_check_interval) is :woke {
-    ask_for_later_events() catch e {
+  var pause = end_check_interval
+  var found_at: MonotonicTime? = none  // It's set while the latest page that was read had news.
+  while tasks.sleep(pause) is :woke {
+    // While events are held, the catch-up job is asking for the next one.
+    if database.state().ledger.holds_events() {
+      pause = if found_at is none { end_check_interval } else { poll_interval }
+      continue
+    }
+
+    pause = {
+      found_at = if ask_for_later_events() { Clock.monotonic() } else { none }
+      if found_at is none { end_check_interval } else { 0s }
+    } catch e {
       if tasks.is_canceled() { return }
       Log.line("couldn't check for events that the live feed dropped: {e}")
+      pause_after_failure(found_at, waited: e.wait())
     }
   }
 }
 
-fn ask_for_later_events() fails error.Error {
-  // While events are held, the catch-up job is asking for the next one.
-  while not database.state().ledger.holds_events() {
-    next = Seq.of(database.state().ledger.applied_through + 1) else return
-    delivery = settings.Given<Provider>.get().range(next, max_seq)
-    save(delivery)
+// More events may follow those that were found, so a check that then fails is soon made again. Its
+// pauses double, and are back to the usual length within an outage's first minute.
+fn pause_after_failure(found_at: MonotonicTime?, waited: Duration) -> Duration {
+  time = found_at else return end_check_interval
+  max((Clock.monotonic() - time).clamp(poll_interval, end_check_interval) - waited, 0s)
+}
 
-    // A small page may be all that the provider can send at once, and not all that it has.
-    if not (delivery.is_small and delivery.events.has(next)) { return }
-  }
+// Returns whether it found any. Even a short page may not be all that the provider has.
+fn ask_for_later_events() -> Bool fails error.Error {
+  next = Seq.of(database.state().ledger.applied_through + 1) else return false
+  save(settings.Given<Provider>.get().range(next, max_seq))
 }
 
 // Fails, and so is tried again later, unless the first missing event arrives.
 fn fill_gap() fails error.Error {
   gap = database.state().ledger.gap() else return
   delivery = settings.Given<Provider>.get().range(gap.from, gap.to)
-  save(delivery)
+  _ = save(delivery)
   if not delivery.events.has(gap.from) {
     fail error.other("the provider didn't send event {gap.from}")
   }
@@ -98,14 +111,16 @@ fn keep_catching_up(edit state: State, edit _tx: Tx, _job: Text, _outcome: ()) {
   state.ledger.apply_ready(batch_size)
 }
 
-// It's safe to save the same events again, or from several tasks at once.
-fn save(delivery: Delivery) {
+// Returns whether the page had news. It's safe to save the same events again, or from several tasks
+// at once.
+fn save(delivery: Delivery) -> Bool {
   awaited = database.state().ledger.awaited(delivery.events.keys())
   for batch in awaited.chunks(batch_size) {
     while_saving(awaited, () => save_batch(delivery, batch))
   }
 
   Unsaved.note_success(database.state().ledger, is_caught_up: awaited.is_empty())
+  not awaited.is_empty()
 }
 
 fn save_batch(delivery: Delivery, seqs: [Seq]) {

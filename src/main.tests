@@ -8,8 +8,8 @@ import ./fake_provider {
   FakeProvider, Flaw, Outage, foul, full_time, goal, pass, play, retraction, substitution,
 }
 import ./scene {
-  applied_through, catches_up, failing_calls, failures, from_now, passes, sizes_asked, stat,
-  with_server,
+  applied_through, catches_up, failing_calls, failures, from_now, passes, shortest_pause,
+  sizes_asked, stat, with_server,
 }
 
 with scenarios, Peers = FakeProvider.new()
@@ -535,12 +535,6 @@ test "a provider that's only busy for a moment is still asked for full pages" {
     expect catches_up(600, 3s)
     expect Peers.asked.all(it => it.size == 500)
   })
-}
-
-// The shortest time between two calls of a route.
-fn shortest_pause(route: Str, after: Moment) -> Duration? {
-  times = Peers.asked.filter(it => it.route == route and it.at >= after).map(it => it.at)
-  List.filled_by(times.size - 1, i => times[i + 1] - times[i]).min()
 }
 
 test "after an outage's first minute, smaller pages bring no extra calls" {

@@ -13,7 +13,6 @@ import ./event {
 pub data Delivery {
   events: Map<Seq, Event>,
   faults: Map<Seq, LogLine>,  // what's wrong with each event that's unreadable
-  is_small: Bool = false,     // Less than a full page was asked for.
 }
 
 pub type Provider { api: web.Client }
@@ -58,7 +57,7 @@ fn Provider.fetch(self, call: Call, wanted: PageSize, path: fn(PageSize) -> Url)
     }
 
     Calls.note_success(call)
-    return Delivery { ..delivery, is_small: size < full_page }
+    return delivery
   }
 }
 

@@ -35,3 +35,9 @@ pub fn from_now(time: Duration) -> Moment { Moment.from_ms(checkpoint().at) + ti
 pub fn sizes_asked(route: Str, after: Moment) -> List<Int> {
   Peers.asked.filter(it => it.route == route and it.at >= after).map(it => it.size)
 }
+
+// The shortest time between two calls of a route.
+pub fn shortest_pause(route: Str, after: Moment) -> Duration? {
+  times = Peers.asked.filter(it => it.route == route and it.at >= after).map(it => it.at)
+  List.filled_by(times.size - 1, i => times[i + 1] - times[i]).min()
+}
