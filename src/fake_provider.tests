@@ -20,6 +20,7 @@ pub shared type FakeProvider {
   dropped: Set<Int> = Set(),   // The live feed leaves these out.
   withheld: Set<Int> = Set(),  // These are left out even when they're asked for.
   repeats: List<Text> = [],    // The live feed sends these on every page.
+  sends_once: Bool = false,    // The live feed leaves out what's been sent before.
   pub readonly ranges_asked: List<(Int, Int)> = [],
 
   // A route that's paused refuses each call with this status, and says when to come back.
@@ -41,6 +42,10 @@ pub fn FakeProvider.publish(edit self, events: [Text]) {
 }
 
 pub fn FakeProvider.drop_from_live(edit self, seqs: [Int]) { @dropped.extend(seqs) }
+
+pub fn FakeProvider.return_to_live(edit self, seq: Int) { @dropped.swap_remove(seq) }
+
+pub fn FakeProvider.send_each_once(edit self) { @sends_once = true }
 
 pub fn FakeProvider.withhold(edit self, seq: Int) {
   @dropped.add(seq)
@@ -102,7 +107,7 @@ fn FakeProvider.answer(edit self, request: PeerRequest) -> FakeResponse {
     ["GET", "live"] => {
       for seq in number(request, "after") + 1..=@published.size {
         if seqs.size == number(request, "limit") { break }
-        if not @dropped.has(seq) { seqs.push(seq) }
+        if not @dropped.has(seq) and not (@sends_once and @first_sent.has(seq)) { seqs.push(seq) }
       }
 
       @page(seqs, @repeats, request.at)
