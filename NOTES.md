@@ -25,6 +25,7 @@ None.
 14. An open dashboard ends up showing the right `stale`, even if no further event arrives.
 15. While events that the provider has sent can't be saved, `GET /feed` says so, without naming a
     file or a folder, and every current sheet is stale.
+16. A saved event with none missing before it is counted without waiting for the provider.
 
 ## Other rules that a user would notice
 - The provider's API is as in README.md. The whole feed has one sequence, which starts at 1, so a

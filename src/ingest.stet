@@ -3,6 +3,7 @@ import backoff
 import error
 import settings
 import tasks
+import web
 import server/http
 import server/jobs { Queue }
 import server/rules
@@ -27,23 +28,25 @@ pub fn add_tasks(edit router: http.Router<()>) {
     try_timeout: forever,  // A try includes any wait that the provider asks for.
   }
 
-  router.background(() => follow_live_feed())
+  router.background(() => keep_trying("follow the live feed", poll))
+  router.background(() => keep_trying("count held events", apply_held_events))
   router.background(() => keep_checking_the_end())
   router.background(
     () => CatchUp {}.run(database, :exact, _ => fill_gap(), keep_catching_up, options)
   )
 }
 
-fn follow_live_feed() {
+// Repeats a step until the server stops, with no pause while it returns true.
+fn keep_trying(purpose: Literal, step: fn() -> Bool fails error.Error) {
   var failures = 0
   loop {
     pause = {
-      has_advanced = poll()
+      has_advanced = step()
       failures = 0
       if has_advanced { 0s } else { poll_interval }
     } catch e {
       if tasks.is_canceled() { return }
-      Log.line("couldn't follow the live feed: {e}")
+      Log.line("couldn't {purpose}: {e}")
       failures += 1
       backoff.delay_after(failures, poll_interval, longest_retry_delay)
     }
@@ -59,6 +62,22 @@ fn poll() -> Bool fails error.Error {
   position = database.state().ledger.applied_through
   _ = save(settings.Given<Provider>.get().live(position))
   database.state().ledger.applied_through > position
+}
+
+// Applies a batch, and returns whether there was one. This has a task of its own, since each of the
+// others may be waiting for the provider.
+fn apply_held_events() -> Bool fails error.Error {
+  claim never uses web.Http
+
+  ready = database.state().ledger.next_ready()
+  if ready is some(seq) {
+    while_saving([seq], () => {
+      database.change(rules.no_caller(), (state, _) => state.ledger.apply_ready(batch_size))
+    })
+  }
+
+  Unsaved.forget_saved(database.state().ledger, is_caught_up: false)
+  ready is not none
 }
 
 // If the live feed drops its latest events, no gap shows until another comes, perhaps days later.
@@ -119,7 +138,7 @@ fn save(delivery: Delivery) -> Bool {
     while_saving(awaited, () => save_batch(delivery, batch))
   }
 
-  Unsaved.note_success(database.state().ledger, is_caught_up: awaited.is_empty())
+  Unsaved.forget_saved(database.state().ledger, is_caught_up: awaited.is_empty())
   not awaited.is_empty()
 }
 

@@ -182,6 +182,14 @@ pub fn Ledger.plays_lost(self, match_id: MatchId, span: Span) -> List<Play> {
   retracted.to_list().filter(it => it.0 <= span.since).map(it => it.1.indexed_play())
 }
 
+// Returns the number of the event whose turn has come, if it has arrived.
+pub fn Ledger.next_ready(self) -> Seq? {
+  claim (result is none) == is_waiting(self)
+
+  next = try Seq.of(@applied_through + 1)
+  if @entries.has(next) { next } else { none }
+}
+
 // Whether this event has yet to be saved, or its turn has come and it has yet to be applied.
 pub fn Ledger.awaits(self, seq: Seq) -> Bool {
   not @entries.has(seq) or seq == @applied_through + 1

@@ -17,7 +17,7 @@ pub table SaveFault | reason: Str {
 pub data Stoppage { since: Moment, fault: SaveFault }
 
 // It's only kept in memory, and all tasks and cores share it.
-pub locked port Unsaved = Waiting { stoppage, note_failure, note_success }
+pub locked port Unsaved = Waiting { stoppage, note_failure, forget_saved }
 
 pub type Waiting { seqs: Set<Seq> = Set(), latest: Stoppage? = none }
   claim @seqs.is_empty() or @latest is not none
@@ -36,7 +36,7 @@ pub fn Waiting.note_failure(edit self, seqs: [Seq], fault: SaveFault, now: Momen
 }
 
 // This goes by the ledger, since a save that failed may have been made, by this task or another.
-pub fn Waiting.note_success(edit self, ledger: Ledger, is_caught_up: Bool) {
+pub fn Waiting.forget_saved(edit self, ledger: Ledger, is_caught_up: Bool) {
   claim every seq: Seq {
     @seqs.has(seq) == ((old @seqs).has(seq) and ledger.awaits(seq))
   }
