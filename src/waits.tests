@@ -1,0 +1,51 @@
+// Watches the real server heed a refusal's Retry-After, whatever becomes of its body.
+import server/scenarios {
+  Behavior, Checkpoint, Peers, becomes_true, checkpoint, consistently, set_peer_behavior, wait,
+}
+import ./fake_provider { FakeProvider }
+import ./scene { failing_calls, passes, with_server }
+
+with scenarios, Peers = FakeProvider.new()
+
+type BodyFate = byte_short | stalls
+
+// From now on, this route refuses every call, and says to wait a minute.
+fn refuse(route: Str, status: Int, fate: BodyFate) {
+  var refusal = Behavior {
+    response: :status(status),
+    path: "/{route}",
+    headers: [("retry-after", "60")],
+    body: "busy",
+  }
+
+  match fate {
+    :byte_short => refusal.headers.push(("content-length", "5"))
+    :stalls => {
+      refusal.body = "busy".repeat(10_000)
+      refusal.send_duration = 20s
+    }
+  }
+
+  set_peer_behavior("provider", refusal)
+}
+
+fn calls_of(route: Str, since: Checkpoint) -> Int { since.outgoing_calls("GET /{route}").size }
+
+fn open_gap() {
+  Peers.drop_from_live([1])
+  Peers.publish(passes(2))
+}
+
+test "a refusal's wait is heeded though its body is cut off or stalls" {
+  with_server(() => {
+    wait(250ms)
+    (route, status, fate) =
+      each(("live", 429, BodyFate.byte_short), ("events", 503, BodyFate.stalls))
+    since = checkpoint()
+    refuse(route, status, fate)
+    open_gap()
+    expect becomes_true(6s, () => failing_calls() == [route])
+    expect consistently(54s, () => failing_calls() == [route])
+    expect calls_of(route, since) == 1
+  })
+}
