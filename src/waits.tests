@@ -7,7 +7,7 @@ import ./scene { failing_calls, passes, with_server }
 
 with scenarios, Peers = FakeProvider.new()
 
-type BodyFate = byte_short | stalls
+type BodyFate = whole | byte_short | missing | bad_chunks | too_large | stalls
 
 // From now on, this route refuses every call, and says to wait a minute.
 fn refuse(route: Str, status: Int, fate: BodyFate) {
@@ -19,7 +19,14 @@ fn refuse(route: Str, status: Int, fate: BodyFate) {
   }
 
   match fate {
+    :whole => {}
     :byte_short => refusal.headers.push(("content-length", "5"))
+    :missing => {
+      refusal.headers.push(("content-length", "4"))
+      refusal.body = ""
+    }
+    :bad_chunks => refusal.headers.push(("transfer-encoding", "chunked"))
+    :too_large => refusal.headers.push(("content-length", "20000000"))
     :stalls => {
       refusal.body = "busy".repeat(10_000)
       refusal.send_duration = 20s
@@ -47,5 +54,27 @@ test "a refusal's wait is heeded though its body is cut off or stalls" {
     expect becomes_true(6s, () => failing_calls() == [route])
     expect consistently(54s, () => failing_calls() == [route])
     expect calls_of(route, since) == 1
+  })
+}
+
+// A gap opens around the time of the check for dropped events, so two tasks may want /events.
+type Tenths = Int where 280 <= it <= 360
+type Refused = Int where 400 <= it <= 599
+
+test "whatever becomes of a refusal's body, and whoever calls next, no call comes within its wait" (
+  status: Refused,
+  gap_opens: Tenths,
+) {
+  with_server(() => {
+    route = each("live", "events")
+    wait(250ms)
+    since = checkpoint()
+    refuse(route, status, each(BodyFate.all))
+    wait(100ms * gap_opens)
+    open_gap()
+    wait(80s)
+
+    calls = since.outgoing_calls("GET /{route}")
+    expect calls.size == 2 and calls[1].at - calls[0].at >= 60_000
   })
 }
