@@ -15,11 +15,13 @@ pub data Delivery {
   faults: Map<Seq, LogLine>,  // what's wrong with each event that's unreadable
 }
 
+const call_time_limit = 5s
+
 pub type Provider { api: web.Client }
 
 pub fn Provider.from_settings() -> Provider {
   url = settings.url("FEED_URL") else fail settings.invalid("FEED_URL", "it isn't set")
-  var api = web.Client { site: web.site(url), timeout: 5s }
+  var api = web.Client { site: web.site(url), timeout: call_time_limit }
   if settings.has("FEED_TOKEN") { api.auth = web.bearer_from_env("FEED_TOKEN", url) }
   Provider { api }
 }
@@ -66,7 +68,7 @@ data Miss { fault: Fault, problem: error.Error }
 // Work that runs out of memory is stopped outright, so this is isolated to find out about that.
 fn Provider.read_page(self, path: Url) -> Delivery fails Miss {
   tasks.isolated(() => {
-    sent = @api.send(path, web.Request {})
+    sent = @get(path) catch failure { failure }
     fault = fault_if_unread(sent)
     parse_page(sent.require_success(web.Request {}).body) catch problem {
       fail Miss { fault, problem }
@@ -74,6 +76,23 @@ fn Provider.read_page(self, path: Url) -> Delivery fails Miss {
   }) catch tasks.StopReport(stop) {
     fault: Fault = if stop.reason is :memory { :no_room } else { :bad_page }
     fail Miss { fault, problem: error.other("reading the provider's page was stopped: {stop}") }
+  }
+}
+
+// Without `truncate_body`, a refusal whose body isn't whole would lose its Retry-After. With it,
+// `send` would read 16 MiB of a page that's declared to be larger, so this reads the body itself.
+fn Provider.get(self, path: Url) -> web.SendResult fails web.SendResult {
+  request = web.Request { truncate_body: true }
+  var call = @api.open(path, request, time_limit: call_time_limit)
+  too_large = web.SendResult.too_large(call.response.status, :body)
+  if (call.response.content_length() else 0) > request.max_body { return too_large }
+
+  var body = List<u8>(), piece = List<u8>()
+  while call.next(edit piece) { body.extend(piece) }
+  if call.response.truncated {
+    too_large
+  } else {
+    :response(web.Response { ..call.response, body })
   }
 }
 
