@@ -26,6 +26,8 @@ None.
 15. While events that the provider has sent can't be saved, `GET /feed` says so, without naming a
     file or a folder, and every current sheet is stale.
 16. A saved event with none missing before it is counted without waiting for the provider.
+17. A call that the provider has told to wait isn't made again until the wait ends, unless the server
+    restarts.
 
 ## Other rules that a user would notice
 - The provider's API is as in README.md. The whole feed has one sequence, which starts at 1, so a
@@ -59,8 +61,9 @@ None.
 - An event that can't be had even alone is missing, and not unreadable. It holds up every match,
   and is asked for until it comes.
 - A call to the live feed or for a gap that fails is made again within 10 seconds.
-- If the provider refuses a call with Retry-After, that wait comes first, up to a day. It doesn't
-  hold up the other of its two calls, and a restart cuts it short.
+- If the provider refuses a call with Retry-After, that wait comes first, up to a day, whatever
+  becomes of the refusal's body. It doesn't hold up the other of its two calls.
+- `/events` gets one call at a time, so a new gap waits for a check that's under way.
 - A failure's `since` is when the first of its tries ended. A page that was read is a success, even
   if it's empty, doesn't fill the gap or then can't be saved. A restart empties the list.
 - A save that has taken 5 seconds counts as failing, though it goes on.

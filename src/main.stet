@@ -3,6 +3,7 @@
 
 import client
 import cores
+import semaphore
 import settings
 import system
 import server/auth
@@ -11,7 +12,7 @@ import server/http
 import server/saved_state
 import ./calls { Board, Calls }
 import ./ingest
-import ./provider { Provider }
+import ./provider { Provider, RangeTurn }
 import ./routes
 import ./state { database }
 import ./unsaved { Unsaved, Waiting }
@@ -38,6 +39,7 @@ fn main() {
   provider = Provider.from_settings()
   with saved_state.Store = database.open(),
       Calls = Board.new(),
+      RangeTurn = semaphore.Semaphore.new(1),
       Unsaved = Waiting.new(),
       Flips = FlipCount.new() {
     cores.each(config.core_count(port), _ => {

@@ -1,6 +1,7 @@
 // The data provider's API, as README.md describes it.
 import error
 import json { Json, RawJson }
+import semaphore
 import settings
 import tasks
 import web
@@ -16,6 +17,10 @@ pub data Delivery {
 }
 
 const call_time_limit = 5s
+
+// Two tasks call /events, and a wait that's given to one is for both. They take turns, since a
+// refusal whose body stalls is only seen seconds after its headers came.
+pub locked port RangeTurn = semaphore.Semaphore
 
 pub type Provider { api: web.Client }
 
@@ -35,7 +40,12 @@ pub fn Provider.live(self, after: Int) -> Delivery {
 pub fn Provider.range(self, from: Seq, to: Seq) -> Delivery {
   require from <= to
 
-  @fetch(:events, min(to - from + 1, full_page), size => "/events?from={from}&to={from + size - 1}")
+  wanted = min(to - from + 1, full_page)
+  semaphore.with_permit(RangeTurn, () => {
+    @fetch(:events, wanted, size => "/events?from={from}&to={from + size - 1}")
+  }) catch tasks.CancelReason(_) {
+    fail error.other("stopped while waiting to call the provider")
+  }
 }
 
 // Asks for `wanted` events, or fewer if that many can't be had at once. If the provider says to
@@ -96,7 +106,6 @@ fn Provider.get(self, path: Url) -> web.SendResult fails web.SendResult {
   }
 }
 
-// Two tasks call /events, and a wait that's given to one is for both.
 fn heed_wait(call: Call) fails error.Error {
   while Calls.health(call).not_before is some(time) and time > Clock.monotonic() {
     if tasks.sleep(time - Clock.monotonic()) is not :woke {

@@ -46,8 +46,8 @@ fn open_gap() {
 test "a refusal's wait is heeded though its body is cut off or stalls" {
   with_server(() => {
     wait(250ms)
-    (route, status, fate) =
-      each(("live", 429, BodyFate.byte_short), ("events", 503, BodyFate.stalls))
+    (route, status) = each(("live", 429), ("events", 503))
+    fate = each(BodyFate.all)
     since = checkpoint()
     refuse(route, status, fate)
     open_gap()
@@ -63,18 +63,31 @@ type Refused = Int where 400 <= it <= 599
 
 test "whatever becomes of a refusal's body, and whoever calls next, no call comes within its wait" (
   status: Refused,
+  fate: BodyFate,
+  is_live: Bool,
   gap_opens: Tenths,
 ) {
   with_server(() => {
-    route = each("live", "events")
+    route = if is_live { "live" } else { "events" }
     wait(250ms)
     since = checkpoint()
-    refuse(route, status, each(BodyFate.all))
+    refuse(route, status, fate)
     wait(100ms * gap_opens)
     open_gap()
     wait(80s)
 
     calls = since.outgoing_calls("GET /{route}")
     expect calls.size == 2 and calls[1].at - calls[0].at >= 60_000
+  })
+}
+
+test "a gap that opens while the check's refusal is stalling waits too" {
+  with_server(() => {
+    since = checkpoint()
+    refuse("events", 503, :stalls)
+    wait(31s)
+    open_gap()
+    wait(58s)
+    expect calls_of("events", since) == 1
   })
 }
