@@ -1,7 +1,7 @@
 // Watches the real server while an event that's past a gap can't be read.
 import sim
 import server/scenarios { Peers, becomes_true, checkpoint, wait }
-import ./fake_provider { FakeProvider }
+import ./fake_provider { FakeProvider, Flaw }
 import ./scene {
   applied_through, catches_up, failing_calls, from_now, passes, sizes_asked, stat, with_server,
 }
@@ -33,5 +33,37 @@ test "a broken event past a gap floods neither the provider nor the log, and slo
     Peers.publish(passes(20_000))
     expect becomes_true(1m, () => applied_through() == 20_040 and failing_calls().is_empty())
     expect stat(0, "passes") == 20_040 and sizes_asked("live", after: mended_at).has(500)
+  })
+}
+
+type GapSize = Int where 1 <= it <= 20
+type Distance = Int where 1 <= it <= 150
+
+test "wherever a broken event is, and however it's broken, it brings no more calls than its gap" (
+  gap_size: GapSize,
+  distance: Distance,
+  flaw: Flaw,
+  is_dropped: Bool,
+) {
+  with_server(() => {
+    sim.set_max_delay(0ms)
+    broken = 1 + gap_size + distance
+    for seq in 2..2 + gap_size { Peers.withhold(seq) }
+    if is_dropped { Peers.drop_from_live([broken]) }
+    Peers.spoil(broken, flaw)
+    Peers.publish(passes(broken + 1))
+    wait(60_250ms)
+    noise = next_minute()
+
+    Peers.mend()
+    wait(1m)
+    gap_alone = next_minute()
+    expect noise.calls <= gap_alone.calls and noise.log_lines <= 20
+
+    // The next backlog is read in full pages.
+    filled_at = from_now(0s)
+    Peers.stop_withholding()
+    expect catches_up(broken + 1, 25s)
+    expect sizes_asked("live", after: filled_at).all(size => size == 500)
   })
 }

@@ -3,7 +3,7 @@ import json
 import server/scenarios { FakeResponse, PeerRequest, Peers }
 
 // What goes wrong with every reply that includes a certain event.
-pub type Flaw = stray_quote | stall | hang_up | server_error
+pub type Flaw = stray_quote | stall | hang_up | server_error | no_number
 
 // What every call gets during an outage.
 pub table Outage | response: FakeResponse {
@@ -136,6 +136,7 @@ fn FakeProvider.page(edit self, seqs: [Int], repeats: [Text], now: Moment) -> Fa
       some(:stall) => delay_ms += 6_000
       some(:hang_up) => status = 0
       some(:server_error) => status = 500
+      some(:no_number) => event = event.replace(`"seq"`, `"id"`)
       none => {}
     }
 
