@@ -58,6 +58,9 @@ None.
   asked for at once. Any other failure shrinks the page too, from the third in a row.
 - Each page that's read doubles the size, up to 500. If even a page of one had failed, it goes
   straight back to 500.
+- If a page fails where a smaller one from the same event has just been read, as when a broken event
+  lies past a gap, it isn't asked for again at once. Pages from that event keep to the smaller size
+  for 30 seconds, and those from any other aren't held back.
 - An event that can't be had even alone is missing, and not unreadable. It holds up every match,
   and is asked for until it comes.
 - A call to the live feed or for a gap that fails is made again within 10 seconds.

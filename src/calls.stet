@@ -47,13 +47,33 @@ const tries_before_blaming_the_page = 3
 // A call is made at least every 35 seconds, so any extra tries fall in an outage's first minute.
 const time_for_extra_tries = 20s
 
+// How long to keep to a page that can be read, once a larger one from the same place has failed.
+const time_before_growing = 30s
+
+// A request for `size` events, from the number `from` on.
+pub data Window { from: Int, size: PageSize }
+
 pub type Health {
   pub readonly page_size: PageSize = full_page,
   pub readonly trouble: Trouble? = none,
   pub readonly not_before: MonotonicTime? = none,  // when the provider's latest wait ends
+  last_read: Window? = none,
+  may_grow_at: Moment? = none,  // It only holds back a page that starts where `last_read` did.
 }
 
-fn Health.note_success(edit self) {
+// A gap has the same page asked for again and again, which would keep growing into a broken event.
+pub fn Health.size_from(self, from: Int, now: Moment) -> PageSize {
+  // A call that's getting somewhere isn't held back.
+  claim if @last_read?.from != from { result == @page_size }
+
+  if @last_read is some(good) and good.from == from and now < (@may_grow_at else now) {
+    min(@page_size, good.size)
+  } else {
+    @page_size
+  }
+}
+
+fn Health.note_success(edit self, asked: Window) {
   claim @trouble is none
 
   // Pages that work don't stay small.
@@ -62,26 +82,43 @@ fn Health.note_success(edit self) {
   // If even one event couldn't be had, that was an outage or a bad event, and not the page's size.
   @page_size = if @trouble?.asked == 1 { full_page } else { min(@page_size * 2, full_page) }
   @trouble = none
+  if @last_read?.from != asked.from { @may_grow_at = none }
+  @last_read = asked
 }
 
 // Returns whether to try again at once, with a smaller page.
-fn Health.note_failure(edit self, asked: PageSize, fault: Fault, now: Moment) -> Bool {
+fn Health.note_failure(edit self, asked: Window, fault: Fault, now: Moment) -> Bool {
   claim @trouble?.fault == fault and @trouble?.since == ((old self).trouble?.since else now)
   claim @trouble?.tries == ((old self).trouble?.tries else 0) + 1
 
   // However a call keeps failing, it isn't left asking for the same page.
   claim if @trouble is some(trouble) and trouble.tries >= 3 {
-    @page_size < asked or @page_size == 1
+    @page_size < asked.size or @page_size == 1
   }
 
   // An extra try is always for less, so there are only a few.
-  claim if result { @page_size < asked }
+  claim if result { @page_size < asked.size }
+
+  // Failing to get more from one place brings no extra call, and isn't soon repeated.
+  claim if old @last_read is some(good) and good.from == asked.from and good.size < asked.size {
+    not result and every time: Moment {
+      if time < now + 30s { @size_from(asked.from, time) <= good.size }
+    }
+  }
 
   since = @trouble?.since else now
   tries = (@trouble?.tries else 0) + 1
-  @trouble = Trouble { since, tries, fault, asked }
-  if fault.is_of_page() or tries >= tries_before_blaming_the_page { @page_size = max(asked / 4, 1) }
-  fault.is_of_page() and asked > 1 and now - since < time_for_extra_tries
+  @trouble = Trouble { since, tries, fault, asked: asked.size }
+  if fault.is_of_page() or tries >= tries_before_blaming_the_page {
+    @page_size = max(asked.size / 4, 1)
+  }
+
+  if @last_read is some(good) and good.from == asked.from and good.size < asked.size {
+    @may_grow_at = now + time_before_growing
+    return false
+  }
+
+  fault.is_of_page() and asked.size > 1 and now - since < time_for_extra_tries
 }
 
 // It's only kept in memory, and all tasks and cores share it.
@@ -105,15 +142,11 @@ fn Board.health_to_edit(self, call: Call) -> edit Health {
   if call is :live { @live } else { @events }
 }
 
-pub fn Board.note_success(edit self, call: Call) { @health_to_edit(call).note_success() }
+pub fn Board.note_success(edit self, call: Call, asked: Window) {
+  @health_to_edit(call).note_success(asked)
+}
 
-pub fn Board.note_failure(
-  edit self,
-  call: Call,
-  asked: PageSize,
-  fault: Fault,
-  now: Moment,
-) -> Bool {
+pub fn Board.note_failure(edit self, call: Call, asked: Window, fault: Fault, now: Moment) -> Bool {
   @health_to_edit(call).note_failure(asked, fault, now)
 }
 

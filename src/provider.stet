@@ -5,7 +5,7 @@ import semaphore
 import settings
 import tasks
 import web
-import ./calls { Call, Calls, Fault, PageSize, full_page }
+import ./calls { Call, Calls, Fault, PageSize, Window, full_page }
 import ./counts { players_in }
 import ./event {
   Action, Event, Foul, Goal, Marker, MatchId, Minute, Play, PlayerId, Seq, Substitution, TypeName,
@@ -33,14 +33,18 @@ pub fn Provider.from_settings() -> Provider {
 
 // Reads the live feed, which may leave events out, repeat them or send them out of order.
 pub fn Provider.live(self, after: Int) -> Delivery {
-  @fetch(:live, full_page, size => "/live?after={after}&limit={size}")
+  @fetch(
+    :live,
+    Window { from: after + 1, size: full_page },
+    size => "/live?after={after}&limit={size}",
+  )
 }
 
 // Asks for the events numbered `from` to `to`, or as many of the first ones as fit in a page.
 pub fn Provider.range(self, from: Seq, to: Seq) -> Delivery {
   require from <= to
 
-  wanted = min(to - from + 1, full_page)
+  wanted = Window { from, size: min(to - from + 1, full_page) }
   semaphore.with_permit(RangeTurn, () => {
     @fetch(:events, wanted, size => "/events?from={from}&to={from + size - 1}")
   }) catch tasks.CancelReason(_) {
@@ -48,15 +52,16 @@ pub fn Provider.range(self, from: Seq, to: Seq) -> Delivery {
   }
 }
 
-// Asks for `wanted` events, or fewer if that many can't be had at once. If the provider says to
+// Asks for the `wanted` events, or fewer if that many can't be had at once. If the provider says to
 // wait, this does so before it fails, so that no caller is back too soon.
-fn Provider.fetch(self, call: Call, wanted: PageSize, path: fn(PageSize) -> Url) -> Delivery {
+fn Provider.fetch(self, call: Call, wanted: Window, path: fn(PageSize) -> Url) -> Delivery {
   loop {
     heed_wait(call)
-    size = min(wanted, Calls.health(call).page_size)
+    size = min(wanted.size, Calls.health(call).size_from(wanted.from, Clock.now()))
+    asked = Window { ..wanted, size }
     delivery = @read_page(path(size)) catch Miss { fault, problem } {
       if tasks.is_canceled() { fail problem }
-      tries_again = Calls.note_failure(call, size, fault, Clock.now())
+      tries_again = Calls.note_failure(call, asked, fault, Clock.now())
       if problem.wait() > 0s {
         Log.line("the provider said to wait {problem.wait()}")
         Calls.put_off(call, Clock.monotonic() + problem.wait())
@@ -68,7 +73,7 @@ fn Provider.fetch(self, call: Call, wanted: PageSize, path: fn(PageSize) -> Url)
       continue
     }
 
-    Calls.note_success(call)
+    Calls.note_success(call, asked)
     return delivery
   }
 }
