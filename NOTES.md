@@ -28,6 +28,8 @@ None.
 16. A saved event with none missing before it is counted without waiting for the provider.
 17. A call that the provider has told to wait isn't made again until the wait ends, unless the server
     restarts.
+18. After its first minute, a broken event past a gap brings no more calls than the gap alone, and at
+    most 20 lines of log a minute.
 
 ## Other rules that a user would notice
 - The provider's API is as in README.md. The whole feed has one sequence, which starts at 1, so a
@@ -46,7 +48,7 @@ None.
 - An event that has a number but makes no sense, such as a goal with no scorer or a retraction of a
   later event, counts for nothing and holds nothing up. It's logged once, and listed by `GET /feed`
   until the provider retracts it. One with no usable number is skipped, and the first such on
-  each page is logged.
+  a page is logged, though only every 30 seconds while the same page is asked for.
 - An event makes no sense if one of its ids isn't valid Unicode, or has U+FFFD, the character that
   stands for such text. Bytes that aren't UTF-8 do no harm in a field that isn't read.
 - NaN and Infinity are read as null, and comments and trailing commas are skipped.

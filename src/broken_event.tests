@@ -36,6 +36,9 @@ test "a broken event past a gap floods neither the provider nor the log, and slo
   })
 }
 
+// In a minute: two polls a second, and the gap every 10 seconds.
+const calls_for_a_gap = 126
+
 type GapSize = Int where 1 <= it <= 20
 type Distance = Int where 1 <= it <= 150
 
@@ -54,16 +57,25 @@ test "wherever a broken event is, and however it's broken, it brings no more cal
     Peers.publish(passes(broken + 1))
     wait(60_250ms)
     noise = next_minute()
+    expect noise.calls <= calls_for_a_gap and noise.log_lines <= 20
 
+    // Once it's mended, pages are soon full again, though the gap is still open.
     Peers.mend()
     wait(1m)
-    gap_alone = next_minute()
-    expect noise.calls <= gap_alone.calls and noise.log_lines <= 20
-
-    // The next backlog is read in full pages.
     filled_at = from_now(0s)
     Peers.stop_withholding()
     expect catches_up(broken + 1, 25s)
     expect sizes_asked("live", after: filled_at).all(size => size == 500)
+  })
+}
+
+test "an event with no number is logged, and again only now and then while it keeps coming" {
+  with_server(() => {
+    since = checkpoint()
+    Peers.withhold(1)
+    Peers.spoil(3, :no_number)
+    Peers.publish(passes(3))
+    wait(50s)
+    expect since.log_lines().count(line => line.contains("have no sequence number")) == 2
   })
 }

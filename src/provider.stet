@@ -14,6 +14,7 @@ import ./event {
 pub data Delivery {
   events: Map<Seq, Event>,
   faults: Map<Seq, LogLine>,  // what's wrong with each event that's unreadable
+  skipped: LogLine?,          // what's wrong with the first that has no usable number
 }
 
 const call_time_limit = 5s
@@ -74,6 +75,10 @@ fn Provider.fetch(self, call: Call, wanted: Window, path: fn(PageSize) -> Url) -
     }
 
     Calls.note_success(call, asked)
+    if delivery.skipped is some(reason) and Calls.note_skip(call, asked.from, Clock.now()) {
+      Log.line("skipping a page's events that have no sequence number: {reason}")
+    }
+
     return delivery
   }
 }
@@ -155,7 +160,7 @@ fn parse_page(body: [u8]) -> Delivery fails error.Error {
   text = json.make_strict(body.utf8_lossy(), :null)
   page = json.decode<Page>(text) catch e { fail error.other("the provider's page is bad: {e}") }
   listed = page.events else fail error.other("the provider's page has no list of events")
-  var events = Map<Seq, Event>(), faults = Map<Seq, LogLine>(), has_skipped = false
+  var events = Map<Seq, Event>(), faults = Map<Seq, LogLine>(), skipped: LogLine? = none
   for raw in listed else [] {
     // A provider that ignores the limit can send a page that's long enough to hold up requests.
     if not tasks.yield_now() {
@@ -164,11 +169,7 @@ fn parse_page(body: [u8]) -> Delivery fails error.Error {
 
     // If this was meant to have a number, that shows up as a gap, and is asked for again.
     Numbered { seq } = raw.decode<Numbered>() catch e {
-      if not has_skipped {
-        Log.line("skipping a page's events that have no sequence number: {e}")
-      }
-
-      has_skipped = true
+      if skipped is none { skipped = "{e}" }
       continue
     }
 
@@ -179,7 +180,7 @@ fn parse_page(body: [u8]) -> Delivery fails error.Error {
     }
   }
 
-  Delivery { events, faults }
+  Delivery { events, faults, skipped }
 }
 
 fn parse_event(seq: Seq, raw: RawJson) -> Event {
