@@ -141,8 +141,8 @@ Proved of a current sheet:
   and came on in the same minute, if an event at an earlier minute names them.
 - Its `revision` rises whenever its players, their numbers or `elapsed` change. That leaves out
   `stale`, which can change at the same revision. Telling dashboards is only tested.
-- `stale` is true just when a call is failing, or the next event is missing though a later one has
-  arrived. Knowing whether a call is failing, and agreeing with `GET /feed`, are only tested.
+- `stale` is true just when a call or saving is failing, or the next event is missing though a later
+  one has arrived. Knowing whether either is failing, and agreeing with `GET /feed`, are only tested.
 
 Proved of the feed:
 - An event whose number has already arrived changes nothing. No event is ever replaced or removed,
@@ -155,6 +155,12 @@ Proved of the feed:
   success at least doubles it, up to 500. A run of failures keeps the time that it began, until a
   success ends it. Recording each try against the right call, and then asking for that size, are
   only tested.
+- That size is only held back for a page that starts where the last one read did. If such a page
+  fails, and was larger than that one, it gets no extra try, and is at once held to the smaller size
+  for 30 seconds. That later tries leave it held is only tested.
+- Once events are noted as unsaved, the failure stays, with the time that it began, until all of them
+  are saved. Noting each save that fails, and showing it, are only tested.
+- The step that counts held events makes no call to the provider. That it's run is only tested.
 
 Proved of history:
 - Nothing that arrives later alters which events counted at an earlier point, or which retraction had
@@ -173,13 +179,20 @@ Only tested:
   serving a sheet as JSON. Generated feeds go through the whole server, and are compared with a
   model that plays the match through.
 - That gaps are asked for until they're filled, through outages, crashes and disk faults, and that
-  events dropped from the end of the live feed are found.
+  events dropped from the end of the live feed are found, and then read without a pause.
+- That saved events with none missing before them are counted within seconds, on generated backlogs,
+  whatever the provider does.
+- That `failures` has `save` while the provider's own record shows an event that isn't saved, on
+  generated feeds with a full or failing disk. A hung disk is tested too, and on the built server, a
+  removed data folder and full memory.
 - That every event that the provider can send by itself is counted in the end, and none is skipped
   for a page that failed. Generated providers are slow, drop events and spoil pages.
 - That pages are full again after an outage, which brings no extra calls after its first minute.
 - That `failures` agrees with the provider's own record of its calls, and has none of its words.
 - That a match that's listed can be fetched, for 1,110 ids made of dots, slashes and the like.
-- That the provider's Retry-After is heeded, and that a repeated bad event doesn't flood the log.
+- That the provider's Retry-After is heeded, for any status from 400 to 599, whether its body is
+  whole, cut off, too large or stalls, and though a gap opens meanwhile.
+- That a repeated bad event doesn't flood the log, nor a broken one past a gap the provider.
 - That an open dashboard is told of each new revision, and so ends up showing a fresh count.
 - That an open dashboard is told when `stale` turns on or off, and not when only its cause changes,
   and ends up showing the right one, even if it read a warning that was soon over. These use scenes,

@@ -192,6 +192,8 @@ pub fn Ledger.next_ready(self) -> Seq? {
 
 // Whether this event has yet to be saved, or its turn has come and it has yet to be applied.
 pub fn Ledger.awaits(self, seq: Seq) -> Bool {
+  claim if @entries.row(seq) is none { result }
+
   not @entries.has(seq) or seq == @applied_through + 1
 }
 
