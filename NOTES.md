@@ -26,10 +26,10 @@ None.
 15. While events that the provider has sent can't be saved, `GET /feed` says so, without naming a
     file or a folder, and every current sheet is stale.
 16. A saved event with none missing before it is counted without waiting for the provider.
-17. A call that the provider has told to wait isn't made again until the wait ends, unless the server
-    restarts.
-18. After its first minute, a broken event past a gap brings no more calls than the gap alone, and at
-    most 20 lines of log a minute.
+17. A call that the provider has told to wait isn't made again until the wait ends, unless the
+    server restarts.
+18. After its first minute, a broken event past a gap brings no more calls than the gap alone, and
+    at most 20 lines of log a minute.
 
 ## Other rules that a user would notice
 - The provider's API is as in README.md. The whole feed has one sequence, which starts at 1, so a
@@ -73,8 +73,9 @@ None.
   if it's empty, doesn't fill the gap or then can't be saved. A restart empties the list.
 - A save that has taken 5 seconds counts as failing, though it goes on.
 - Events that couldn't be saved aren't kept, but are read again. So `save` stays in `failures` until
-  the provider has sent each of them again, even if the disk is mended sooner. If memory was full, it
-  also stays until a page has nothing new, since a page may still fit now and then.
+  the provider has sent each of them again, even if the disk is mended sooner. If memory was full,
+  it also stays until a page has nothing new, since a page may still fit now and then.
+- `save` also shows while saved events whose turn has come can't be counted for the same causes.
 - The provider's minutes are taken as given, so stoppage time counts only as far as they show it.
 - Being sent off ends a player's minutes, as a substitution does.
 - Only a player's first spell counts, so one who goes off and comes back on gains no more minutes.

@@ -60,7 +60,7 @@ move when `stale` does. An unreadable event holds nothing up, so it doesn't make
 
 False means only that no trouble is known. An event that was dropped from the end of the live feed
 isn't known of until it's found, by a later event or by the check that's made every 30 seconds. And
-after a restart, an outage isn't known of until a call has failed again.
+after a restart, trouble isn't known of until a call or a save has failed again.
 
 ## Checking an old report
 Note the sheet's `revision` in the report. Say that one was written on the derby above at revision 1,

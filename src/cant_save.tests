@@ -44,7 +44,7 @@ test "while the disk refuses events, the feed says so, sheets are stale and stre
   })
 }
 
-test "dropped events that can't be saved show until they are, though the live feed's pages are empty" {
+test "dropped events that can't be saved show until they are, though live pages are empty" {
   with_one_pass(() => {
     set_disk_fault(each(:full, :error))
     Peers.drop_from_live(List.filled_by(300, i => i + 2))

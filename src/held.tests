@@ -65,7 +65,7 @@ test "whatever the provider does, saved events with none missing before them are
   })
 }
 
-test "held events that the disk won't let be counted make sheets stale, and are counted once it will" {
+test "held events that the disk won't let be counted show as a failure until it will" {
   with_server(() => {
     Peers.pause("events", 429, until: from_now(1h))
     Peers.send_each_once()
