@@ -108,10 +108,11 @@ events, and for fewer, down to one, while its pages can't be read.
   called to fill a gap, and every 30 seconds for any events after the last one that arrived. Once
   that finds some, it's called until a page has nothing new.
 
-Every event has a `seq` and a `type`. All but a retraction have a `match` and a whole `minute`. The
-ids of matches and players are texts of 1 to 200 bytes. An optional field may be null, and so may an
-empty list of events. An empty `assist` or `on` means none, as null does. A match's id can't have a
-control character, or a `.` or `..` path segment.
+Every event has a `seq` and a `type`. All matches share one sequence, which starts at 1, so a gap
+holds up every match. All events but a retraction have a `match` and a whole `minute`. The ids of
+matches and players are texts of 1 to 200 bytes. An optional field may be null, and so may an empty
+list of events. An empty `assist` or `on` means none, as null does. A match's id can't have a control
+character, or a `.` or `..` path segment.
 
 | `type` | Other fields |
 |-|-|
@@ -121,7 +122,7 @@ control character, or a `.` or `..` path segment.
 | `substitution` | `off`, and optionally `on` |
 | `lineup` | `player`, which lists a starter before they touch the ball |
 | `retraction` | `retracts`, the `seq` of an earlier event |
-| Any other, such as `full_time` | None. It only moves the match's clock. It's listed under its own name, or as `other` if that wouldn't do as a player's id or wasn't saved |
+| Any other, such as `full_time` | None. It only moves the match's clock. It's listed under its own name, or as `other` if the name wouldn't do as a player's id, or if the release before history saved it |
 
 ## What's proved, and what's tested
 The proofs start from an empty store, cover every change to it, and take Stet's store at its word.
