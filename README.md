@@ -124,6 +124,19 @@ character, or a `.` or `..` path segment.
 | `retraction` | `retracts`, the `seq` of an earlier event |
 | Any other, such as `full_time` | None. It only moves the match's clock. It's listed under its own name, or as `other` if the name wouldn't do as a player's id, or if the release before history saved it |
 
+## Limits
+- A `/` in a match's id must be sent as `%2F`, as in `/matches/cup%2F1`.
+- The release before history refuses data that a later one has added to.
+- `stale` is false while a backlog is read, and while events have no usable number.
+- An unreadable retraction leaves its event counted, and only `GET /feed` and the log show it.
+- One wildly high number leaves a gap, and so every sheet stale, for good. A number that's used again
+  is ignored without a report.
+- Gaps are asked for one at a time, so many small ones fill slowly.
+- The provider's Retry-After is heeded on a refusal, which means a status from 400 to 599. A redirect
+  whose body is broken loses its Retry-After.
+- A dashboard that's served from another address needs a proxy in front of both, since a browser won't
+  let it read this server's replies.
+
 ## What's proved, and what's tested
 The proofs start from an empty store, cover every change to it, and take Stet's store at its word.
 They're about events that have been saved, and answers that have yet to be written as JSON. Reading
