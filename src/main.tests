@@ -1,22 +1,22 @@
 // These tests run the real server on a simulated network, disk and clock.
 import json
 import server/scenarios {
-  OpenStream, Peers, Reply, anonymous, becomes_true, checkpoint, consistently, peer_address,
-  power_loss, set_disk_fault, set_peer, start, wait,
+  OpenStream, Peers, Reply, becomes_true, checkpoint, consistently, peer_address, power_loss,
+  set_disk_fault, set_peer, start, wait,
 }
-import ./fake_provider {
-  FakeProvider, Flaw, Outage, foul, full_time, goal, pass, play, retraction, substitution,
+import ./scenes/fake_provider {
+  FakeProvider, Flaw, Outage, foul, full_time, goal, pass, pass_in, play, retraction, substitution,
 }
-import ./scene {
-  applied_through, catches_up, failing_calls, failures, from_now, passes, shortest_pause,
-  sizes_asked, stat, with_server,
+import ./scenes/scene {
+  applied_through, catches_up, failing_calls, failures, from_now, get, open_stream, passes,
+  shortest_pause, sizes_asked, stat, with_server,
 }
 
 with scenarios, Peers = FakeProvider.new()
 
 test "a new server has applied nothing" {
   with_server(() => {
-    expect anonymous().get("/feed").body
+    expect get("/feed").body
       == `{"applied_through":0,"held":0,"gap":null,"unreadable":[],"failures":[]}`
   })
 }
@@ -64,7 +64,7 @@ test "a wildly wrong number doesn't hide the events that follow it" {
     wait(2s)
     Peers.publish([pass(1, "ann"), pass(2, "bo")])
     expect catches_up(2)
-    expect anonymous().get("/feed").int_at("held") == 1
+    expect get("/feed").int_at("held") == 1
   })
 }
 
@@ -95,7 +95,7 @@ test "a gap that the provider can't fill is asked for until it can, even days la
     Peers.publish(passes(4))
     wait(5s)
     status = `{"applied_through":1,"held":2,"gap":{"from":2,"to":2},"unreadable":[],"failures":[]}`
-    expect anonymous().get("/feed").body == status
+    expect get("/feed").body == status
 
     expect stat(0, "passes") == 1
 
@@ -103,7 +103,7 @@ test "a gap that the provider can't fill is asked for until it can, even days la
     scenarios.move_clock(scenarios.day * 7)
     start([])
     wait(1m)
-    expect anonymous().get("/feed").body == status
+    expect get("/feed").body == status
 
     Peers.stop_withholding()
     expect catches_up(4, 15s)
@@ -152,7 +152,7 @@ test "the next gap is asked for, though the live feed has gone quiet and the pow
   with_server(() => {
     for seq in [1, 3] { Peers.withhold(seq) }
     Peers.publish(passes(4))
-    expect becomes_true(2s, () => anonymous().get("/feed").int_at("held") == 2)
+    expect becomes_true(2s, () => get("/feed").int_at("held") == 2)
 
     Peers.drop_from_live([2, 4])
     power_loss()
@@ -177,7 +177,7 @@ test "a backlog of more than a batch is applied, though nothing more arrives" {
     Peers.withhold(1)
     Peers.publish(passes(1))
     for seq in 2..=1100 { Peers.keep_sending(seq, pass(1, "ann")) }
-    expect becomes_true(2s, () => anonymous().get("/feed").int_at("held") == 1099)
+    expect becomes_true(2s, () => get("/feed").int_at("held") == 1099)
 
     Peers.stop_repeating()
     Peers.stop_withholding()
@@ -192,18 +192,18 @@ test "an event that keeps arriving is counted once, whatever it says the next ti
     Peers.keep_sending(1, pass(1, "ann"))
     Peers.keep_sending(2, pass(1, "al"))
     wait(5s)
-    expect anonymous().get("/matches/derby").int_at("players.size") == 1
+    expect get("/matches/derby").int_at("players.size") == 1
     expect stat(0, "passes") == 2
   })
 }
 
 test "a match is listed and found once it has an event, even with a slash in its id" {
   with_server(() => {
-    expect anonymous().get("/matches/cup%2F1").status() == 404
+    expect get("/matches/cup%2F1").status() == 404
     Peers.publish([pass(1, "ann"), pass(1, "bo").replace("derby", "cup/1")])
     expect catches_up(2)
-    expect anonymous().get("/matches").body == `{"matches":["cup/1","derby"],"next":null}`
-    expect anonymous().get("/matches/cup%2F1").text_at("players.0.player") == "bo"
+    expect get("/matches").body == `{"matches":["cup/1","derby"],"next":null}`
+    expect get("/matches/cup%2F1").text_at("players.0.player") == "bo"
   })
 }
 
@@ -211,8 +211,8 @@ test "a long list of matches comes in pages" {
   with_server(() => {
     Peers.publish(List.filled_by(201, i => pass(1, "ann").replace("derby", i.zero_pad(3))))
     expect catches_up(201)
-    next = anonymous().get("/matches").text_at("next")
-    expect anonymous().get("/matches?from={next}").body == `{"matches":["200"],"next":null}`
+    next = get("/matches").text_at("next")
+    expect get("/matches?from={next}").body == `{"matches":["200"],"next":null}`
   })
 }
 
@@ -222,12 +222,12 @@ test "a correction waits for a retraction that went missing, so the goal is neve
     Peers.publish([goal(9, "bo", "al"), retraction(1), goal(9, "cy", "al")])
     expect catches_up(1)
     expect consistently(5s, () => stat(0, "assists") == 1 and stat(1, "goals") == 1)
-    expect anonymous().get("/matches/derby").text_at("players.1.player") == "bo"
+    expect get("/matches/derby").text_at("players.1.player") == "bo"
 
     Peers.stop_withholding()
     expect catches_up(3, 15s)
     expect stat(0, "assists") == 1 and stat(1, "goals") == 1
-    expect anonymous().get("/matches/derby").text_at("players.1.player") == "cy"
+    expect get("/matches/derby").text_at("players.1.player") == "cy"
   })
 }
 
@@ -252,7 +252,7 @@ test "a check for dropped events that fails is made again, and doesn't hold up t
 }
 
 fn served_minutes() -> List<Text> {
-  sheet = anonymous().get("/matches/derby")
+  sheet = get("/matches/derby")
   List.filled_by(sheet.int_at("players.size"), index => {
     "{sheet.text_at("players.{index}.player")} {sheet.int_at("players.{index}.minutes")}"
   })
@@ -326,12 +326,12 @@ test "an unreadable event holds nothing up, and is reported until it's retracted
     since = checkpoint()
     Peers.publish([goal(9, "", "al"), pass(10, "al")])
     expect catches_up(2)
-    expect anonymous().get("/feed").json_at("unreadable") == "[1]"
+    expect get("/feed").json_at("unreadable") == "[1]"
     expect since.was_logged(`event 1 can't be read: "scorer": must have 1 to 200 bytes`)
 
     Peers.publish([retraction(1)])
     expect catches_up(3)
-    expect anonymous().get("/feed").json_at("unreadable") == "[]"
+    expect get("/feed").json_at("unreadable") == "[]"
   })
 }
 
@@ -359,17 +359,15 @@ test "bad events that keep coming add at most a line to the log for each page" {
   })
 }
 
-fn open_dashboard() -> OpenStream { anonymous().stream("/matches/derby/live") }
-
 // Does what a dashboard does: waits to be told of a change, and then reads the sheet.
 fn next_sheet(dashboard: OpenStream, time: Duration = 2s) -> Reply {
   expect dashboard.next(time).header("event") == "changed"
-  anonymous().get("/matches/derby")
+  get("/matches/derby")
 }
 
 test "open dashboards are told of each change to their match, and no other" {
   with_server(() => {
-    dashboards = [open_dashboard(), open_dashboard()]
+    dashboards = [open_stream(), open_stream()]
     for dashboard in dashboards { expect next_sheet(dashboard).status() == 404 }
 
     Peers.publish([goal(9, "bo", "al")])
@@ -392,7 +390,7 @@ test "a dashboard is told of nothing past a gap until it's filled" {
   with_server(() => {
     Peers.publish(passes(1))
     expect catches_up(1)
-    dashboard = open_dashboard()
+    dashboard = open_stream()
     expect next_sheet(dashboard).int_at("players.0.passes") == 1
 
     Peers.withhold(2)
@@ -419,7 +417,7 @@ test "whatever fails, the corrected statistics come out the same" {
     })
 
     expect catches_up(5, 1m)
-    expect anonymous().get("/matches/derby").json_at("players")
+    expect get("/matches/derby").json_at("players")
       == "["
         + [
           `{"player":"al","goals":0,"assists":1,"shots":0,"passes":2,"minutes":9}`,
@@ -451,7 +449,7 @@ test "an event that spoils its page holds up only those after it, until it's men
     Peers.publish(passes(10))
     wait(2m)
     expect applied_through() == 5 and stat(0, "passes") == 5
-    expect anonymous().get("/feed").json_at("unreadable") == "[]"
+    expect get("/feed").json_at("unreadable") == "[]"
     expect failing_calls() == ["live", "events"]
 
     Peers.mend()
@@ -621,7 +619,7 @@ test "a refusal shows all through its wait, without the token or the provider's 
     wait(2s)
     expect consistently(57s, () => failing_calls() == ["live"])
     expect failures("reason") == ["the provider answered with status 429"]
-    expect not anonymous().get("/feed").contains("s3cret")
+    expect not get("/feed").contains("s3cret")
     expect becomes_true(3s, () => failing_calls().is_empty())
     expect Peers.calls_refused == 1
   })
@@ -632,7 +630,7 @@ test "a page that doesn't fill its gap isn't a failure" {
     Peers.withhold(2)
     Peers.publish(passes(3))
     wait(5s)
-    expect anonymous().get("/feed").body
+    expect get("/feed").body
       == `{"applied_through":1,"held":1,"gap":{"from":2,"to":2},"unreadable":[],"failures":[]}`
   })
 }
@@ -703,7 +701,7 @@ test "a failure's reason is that of the latest try" {
 
     Peers.break_down(:silent)
     wait(20s)
-    expect anonymous().get("/feed").json_at("failures")
+    expect get("/feed").json_at("failures")
       == `[{"call":"live","since":"2027-03-01T09:00:00Z","reason":"no response arrived in time"}]`
   })
 }
@@ -712,26 +710,22 @@ test "an empty assist or substitute means none, but an empty scorer is unreadabl
   with_server(() => {
     Peers.publish([goal(9, "bo", ""), substitution(60, off: "bo", on: ""), goal(70, "", "al")])
     expect catches_up(3)
-    expect anonymous().get("/matches/derby").body
+    expect get("/matches/derby").body
       == `{"match":"derby","revision":2,"elapsed":60,"players":[`
         + `{"player":"bo","goals":1,"assists":0,"shots":0,"passes":0,"minutes":60}],"stale":false}`
 
-    expect anonymous().get("/feed").json_at("unreadable") == "[3]"
+    expect get("/feed").json_at("unreadable") == "[3]"
   })
 }
 
-fn pass_in(match_id: Str) -> Text { play("pass", 1, match_id).put("player", "al").finish() }
-
-fn sheet_status(match_id: Str) -> Int {
-  anonymous().get("/matches/{match_id.percent_encode()}").status()
-}
+fn sheet_status(match_id: Str) -> Int { get("/matches/{match_id.percent_encode()}").status() }
 
 test "an event is unreadable if its match's id couldn't be asked for" {
   with_server(() => {
-    Peers.publish(["..", "a/./b", "a\nb", "a..b", "2026/27/1"].map(id => pass_in(id)))
+    Peers.publish(["..", "a/./b", "a\nb", "a..b", "2026/27/1"].map(id => pass_in(id, 1, "al")))
     expect catches_up(5)
-    expect anonymous().get("/feed").json_at("unreadable") == "[3,2,1]"
-    expect anonymous().get("/matches").json_at("matches") == `["2026/27/1","a..b"]`
+    expect get("/feed").json_at("unreadable") == "[3,2,1]"
+    expect get("/matches").json_at("matches") == `["2026/27/1","a..b"]`
     expect sheet_status("2026/27/1") == 200 and sheet_status("a..b") == 200
   })
 }
@@ -745,9 +739,9 @@ test "a match is listed and can be fetched, unless the routes would refuse its i
     ends = id_pieces.flat_map(second => id_pieces.map(third => second + third))
     var ids = (id_pieces + ends).map(end => first + end)
     ids.push(first)
-    Peers.publish(ids.map(id => pass_in(id)))
+    Peers.publish(ids.map(id => pass_in(id, 1, "al")))
     expect catches_up(ids.size)
-    listed = json.decode<List<Text>>(anonymous().get("/matches").json_at("matches"))
+    listed = json.decode<List<Text>>(get("/matches").json_at("matches"))
     for id in ids {
       expect (id, sheet_status(id)) == (id, if listed.has(id) { 200 } else { 400 })
     }

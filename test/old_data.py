@@ -2,7 +2,7 @@
 """Starts the built server on data that the last version without history saved.
 
 before_history.tar.xz is that version's DATA folder, after the 13 events of corrected_derby in
-src/history.tests.
+src/scenes/history.tests.
 """
 import os
 import pathlib

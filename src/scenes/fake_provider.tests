@@ -167,8 +167,10 @@ pub fn play(kind: Str, minute: Int, match_id: Str = "derby") -> json.Writer {
   json.object().put("type", kind).put("match", match_id).put("minute", minute)
 }
 
-pub fn pass(minute: Int, player: Str) -> Text {
-  play("pass", minute).put("player", player).finish()
+pub fn pass(minute: Int, player: Str) -> Text { pass_in("derby", minute, player) }
+
+pub fn pass_in(match_id: Str, minute: Int, player: Str) -> Text {
+  play("pass", minute, match_id).put("player", player).finish()
 }
 
 pub fn goal(minute: Int, scorer: Str, assist: Str) -> Text {

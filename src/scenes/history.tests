@@ -1,33 +1,15 @@
 // Asks the real server for history.
 import json
 import tasks
-import server/scenarios {
-  Peers, Reply, anonymous, becomes_true, peer_address, power_loss, start, wait,
+import server/scenarios { Peers, Reply, becomes_true, power_loss, start, wait }
+import ./fake_provider {
+  FakeProvider, foul, full_time, goal, pass_in, play, retraction, substitution,
 }
-import ./changes { MatchChange }
-import ./fake_provider { FakeProvider, foul, full_time, goal, play, retraction, substitution }
-import ./main
-import ./sheet { Line, Sheet }
+import ./scene { catches_up, get, is_stale, with_feed }
+import ../changes { MatchChange }
+import ../sheet { Line, Sheet }
 
 with scenarios, Peers = FakeProvider.new()
-
-fn get(path: Str) -> Reply { anonymous().get(path) }
-
-fn catches_up(seq: Int) -> Bool {
-  becomes_true(15s, () => get("/feed").int_at("applied_through") == seq)
-}
-
-fn with_feed(events: [Text], scene: fn()) {
-  scenarios.run(main.main, settings: ["FEED_URL={peer_address("provider")}"], () => {
-    Peers.publish(events)
-    expect catches_up(events.size)
-    scene()
-  })
-}
-
-fn pass_in(match_id: Str, minute: Int, player: Str) -> Text {
-  play("pass", minute, match_id).put("player", player).finish()
-}
 
 // The provider corrects a scorer and the final whistle, and sends a pass again as it was.
 fn corrected_derby() -> List<Text> {
@@ -248,7 +230,7 @@ test "a held retraction is no part of history until its gap is filled" {
     expect events("/matches/derby/events?since=5") == ["2 by 6", "4 by 8", "7", "9"]
 
     Peers.stop_withholding()
-    expect catches_up(15)
+    expect catches_up(15, 15s)
     expect get("/changes?since=13").int_at("at") == 15
     expect changes("since=13") == ["derby 94 to 94", "al (1,0,0,0,60) to al (0,0,0,0,60)"]
     expect events("/matches/derby/events?since=13") == ["7 by 15"]
@@ -316,7 +298,7 @@ test "history is the same while the current sheet is stale" {
       Peers.keep_sending(15, full_time(95))
     }
 
-    expect becomes_true(2s, () => get("/matches/derby").json_at("stale") == "true")
+    expect becomes_true(2s, () => is_stale())
     expect answers(paths) == first
   })
 }

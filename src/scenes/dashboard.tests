@@ -1,13 +1,13 @@
 // Sends generated feeds through the real server, and compares what an open dashboard ends up
 // showing with the fresh count.
 import json
-import server/scenarios {
-  OpenStream, Peers, anonymous, becomes_true, peer_address, power_loss, start,
-}
+import server/scenarios { Peers, power_loss, start }
 import ./fake_provider { FakeProvider, play, retraction }
-import ./fresh_count { Deed, Fixture, Happening, Player, Time, expect_fresh_count, unretracted }
-import ./main
-import ./sheet { Sheet }
+import ./scene { Dashboard, catches_up, with_server }
+import ../fresh_count { Deed, Fixture, Happening, Player, Time, expect_fresh_count, unretracted }
+import ../sheet { Sheet }
+
+with scenarios, Peers = FakeProvider.new()
 
 fn Happening.json(self) -> Text {
   match self {
@@ -28,29 +28,14 @@ fn Happening.json(self) -> Text {
   }
 }
 
-// A dashboard only reads its sheet when it's told to.
-type Dashboard { fixture: Fixture, stream: OpenStream, sheet: Sheet? = none }
-
-fn Dashboard.new(fixture: Fixture) -> Dashboard {
-  Dashboard { fixture, stream: anonymous().stream("/matches/{fixture.name}/live") }
-}
-
-fn Dashboard.follow(edit self) {
-  if @stream.read_for(2s).is_empty() { return }
-  reply = anonymous().get("/matches/{@fixture.name}")
-  @sheet = if reply.status() == 404 { none } else { json.decode<Sheet>(reply.body) }
-}
-
+// There's a dashboard for each fixture, in order.
 fn expect_up_to_date(edit dashboards: [Dashboard], published: Map<Int, Happening>, time: Duration) {
-  expect becomes_true(time, () => {
-    anonymous().get("/feed").int_at("applied_through") == published.size
-  })
-
-  for edit dashboard in dashboards {
-    dashboard.follow()
-    facts = unretracted(published, dashboard.fixture)
-    if dashboard.sheet is some(sheet) {
-      expect_fresh_count(sheet, facts)
+  expect catches_up(published.size, time)
+  for index, fixture in Fixture.all {
+    _ = dashboards[index].follow(2s)
+    facts = unretracted(published, fixture)
+    if dashboards[index].shown is some(body) {
+      expect_fresh_count(json.decode<Sheet>(body), facts)
     } else {
       expect facts.is_empty()
     }
@@ -66,10 +51,9 @@ type Step =
 
 type Steps = List<Step> where it.size <= 12
 
-test "whatever the feed says, open dashboards end up showing a fresh count" (steps: Steps)
-    with scenarios, Peers = FakeProvider.new() {
-  scenarios.run(main.main, settings: ["FEED_URL={peer_address("provider")}"], () => {
-    var dashboards = Fixture.all.map(it => Dashboard(it)), published = Map<Int, Happening>()
+test "whatever the feed says, open dashboards end up showing a fresh count" (steps: Steps) {
+  with_server(() => {
+    var dashboards = Fixture.all.map(it => Dashboard(it.name)), published = Map<Int, Happening>()
     var is_dropped = false
     for step in steps {
       seq = published.size + 1
@@ -85,7 +69,7 @@ test "whatever the feed says, open dashboards end up showing a fresh count" (ste
         :power_loss => {
           power_loss()
           start([])
-          for edit dashboard in dashboards { dashboard = Dashboard(dashboard.fixture) }
+          for edit dashboard in dashboards { dashboard = Dashboard(dashboard.match_id) }
           continue
         }
       }

@@ -1,13 +1,13 @@
 // Watches the real server count events that it had held, with no more help from the provider.
-import server/scenarios { Peers, anonymous, becomes_true, set_disk_fault, wait }
+import server/scenarios { Peers, becomes_true, set_disk_fault, wait }
 import ./fake_provider { FakeProvider, Outage }
-import ./scene { catches_up, failing_calls, from_now, passes, stat, with_server }
+import ./scene { catches_up, failing_calls, from_now, get, passes, stat, with_server }
 
 with scenarios, Peers = FakeProvider.new()
 
-fn held() -> Int { anonymous().get("/feed").int_at("held") }
+fn held() -> Int { get("/feed").int_at("held") }
 
-fn gap() -> Text { anonymous().get("/feed").json_at("gap") }
+fn gap() -> Text { get("/feed").json_at("gap") }
 
 test "held events are counted once the live feed fills their gap, though /events has to wait" {
   with_server(() => {

@@ -2,36 +2,23 @@
 import json
 import sim
 import tasks
-import server/scenarios {
-  OpenStream, Peers, Reply, anonymous, becomes_true, checkpoint, peer_address, power_loss, start,
-  wait,
-}
+import server/scenarios { OpenStream, Peers, becomes_true, power_loss, start, wait }
 import ./fake_provider { FakeProvider, Outage, pass, play }
-import ./main
-import ./sheet { Line, Sheet }
+import ./scene {
+  Dashboard, applied_through, catches_up, from_now, get, is_stale, open_stream, with_feed,
+}
+import ../sheet { Line, Sheet }
 
 with scenarios, Peers = FakeProvider.new()
-
-fn get(path: Str) -> Reply { anonymous().get(path) }
-
-fn is_stale(match_id: Str = "derby") -> Bool {
-  json.decode<Bool>(get("/matches/{match_id}").json_at("stale"))
-}
 
 fn has_gap() -> Bool { get("/feed").json_at("gap") != "null" }
 
 fn has_failure() -> Bool { get("/feed").int_at("failures.size") > 0 }
 
-fn from_now(time: Duration) -> Moment { Moment.from_ms(checkpoint().at) + time }
-
 fn in_cup(kind: Str, minute: Int) -> Text { play(kind, minute, "cup").put("player", "al").finish() }
 
 fn with_two_matches(scene: fn()) {
-  scenarios.run(main.main, settings: ["FEED_URL={peer_address("provider")}"], () => {
-    Peers.publish([play("goal", 9).put("scorer", "bo").finish(), in_cup("pass", 3)])
-    expect becomes_true(2s, () => get("/feed").int_at("applied_through") == 2)
-    scene()
-  })
+  with_feed([play("goal", 9).put("scorer", "bo").finish(), in_cup("pass", 3)], scene)
 }
 
 // Event 3 is missing, and 4 waits for it. Neither is in the derby.
@@ -64,8 +51,9 @@ fn sheet_json(match_id: Str, revision: Int, player: Str, line: [Int; 5], stale: 
   "{numbers.trim_suffix("}")},\"stale\":{stale}}"
 }
 
-fn open_stream(match_id: Str = "derby") -> OpenStream {
-  stream = anonymous().stream("/matches/{match_id}/live")
+// Opens a stream, and reads the event that it gets at once.
+fn listen_to(match_id: Str) -> OpenStream {
+  stream = open_stream(match_id)
   expect stream.next(1s).header("event") == "changed"
   stream
 }
@@ -85,7 +73,7 @@ test "a sheet ends with its warning, which is off while the feed is well" {
 
 test "a gap makes every sheet stale until it's filled, even across a restart" {
   with_two_matches(() => {
-    stream = open_stream()
+    stream = listen_to("derby")
     open_gap()
     expect get("/matches/derby").status() == 200
     expect get("/matches/derby").body == first_derby(stale: true)
@@ -96,7 +84,7 @@ test "a gap makes every sheet stale until it's filled, even across a restart" {
     power_loss()
     start([])
     expect is_stale()
-    reopened = open_stream()
+    reopened = listen_to("derby")
 
     fill_gap()
     expect get("/matches/derby").body == first_derby(stale: false)
@@ -107,7 +95,7 @@ test "a gap makes every sheet stale until it's filled, even across a restart" {
 
 test "an outage makes a sheet stale until it's over" {
   with_two_matches(() => {
-    stream = open_stream()
+    stream = listen_to("derby")
     begin_outage()
     expect get("/matches/derby").body == first_derby(stale: true)
     expect heard_on(stream) == ["changed"]
@@ -120,7 +108,7 @@ test "an outage makes a sheet stale until it's over" {
 
 test "an unreadable event doesn't make a sheet stale" {
   with_two_matches(() => {
-    stream = open_stream()
+    stream = listen_to("derby")
     Peers.publish([play("goal", 10).finish()])
     expect becomes_true(2s, () => get("/feed").json_at("unreadable") == "[3]")
     expect get("/matches/derby").body == first_derby(stale: false)
@@ -133,14 +121,14 @@ test "a sheet is stale while only the check for dropped events fails, and its nu
     Peers.pause("events", 503, until: from_now(1h))
     expect becomes_true(35s, has_failure)
     Peers.publish([pass(12, "bo")])
-    expect becomes_true(2s, () => get("/feed").int_at("applied_through") == 3)
+    expect catches_up(3)
     expect get("/matches/derby").body == sheet_json("derby", 3, "bo", [1, 0, 0, 1, 12], stale: true)
   })
 }
 
 test "every stream is told of each flip, though nobody reads a sheet" {
   with_two_matches(() => {
-    streams = ["derby", "cup", "nowhere"].map(id => open_stream(id))
+    streams = ["derby", "cup", "nowhere"].map(id => listen_to(id))
     begin_outage()
     for stream in streams { expect heard_on(stream) == ["changed"] }
     end_outage()
@@ -150,7 +138,7 @@ test "every stream is told of each flip, though nobody reads a sheet" {
 
 test "a stream isn't told when only the cause of the warning changes" {
   with_two_matches(() => {
-    stream = open_stream()
+    stream = listen_to("derby")
     open_gap()
     expect heard_on(stream) == ["changed"]
 
@@ -168,7 +156,7 @@ test "a dashboard that read a warning is told that it's over, however briefly it
   with_two_matches(() => {
     // The warning lasts about half a second, so some of these put it between the stream's checks.
     wait(250ms * each(0..4))
-    stream = open_stream()
+    stream = listen_to("derby")
     wait(each(0s, 500ms))
     Peers.break_down(:unavailable)
     while not is_stale() { wait(10ms) }
@@ -178,20 +166,6 @@ test "a dashboard that read a warning is told that it's over, however briefly it
     expect not heard_on(stream).is_empty() and not is_stale()
     expect heard_on(stream).is_empty()
   })
-}
-
-// A dashboard only reads its sheet when it's told to.
-type Dashboard { stream: OpenStream, shown: Text = "" }
-
-fn Dashboard.new() -> Dashboard {
-  Dashboard { stream: anonymous().stream("/matches/derby/live") }
-}
-
-// Returns whether it was told.
-fn Dashboard.follow(edit self, time: Duration) -> Bool {
-  if @stream.read_for(time).is_empty() { return false }
-  @shown = copy get("/matches/derby").body
-  true
 }
 
 // What happens to the feed next.
@@ -282,10 +256,7 @@ test "dashboards that read at once, while gaps and outages come and go, end up w
         }),
       )
 
-      expect becomes_true(
-        35s,
-        () => get("/feed").int_at("applied_through") == 6 and not has_failure(),
-      )
+      expect becomes_true(35s, () => applied_through() == 6 and not has_failure())
       for dashboard in dashboards {
         var settled = copy dashboard
         _ = settled.follow(20s)

@@ -1,38 +1,29 @@
 // Watches the real server while its disk won't take the provider's events.
 import sim
-import server/scenarios {
-  DiskFault, Peers, anonymous, becomes_true, consistently, set_disk_fault, wait,
-}
+import server/scenarios { DiskFault, Peers, becomes_true, consistently, set_disk_fault, wait }
 import ./fake_provider { FakeProvider }
-import ./scene { catches_up, failing_calls, failures, from_now, passes, stat, with_server }
+import ./scene {
+  catches_up, failing_calls, failures, from_now, get, is_stale, open_stream, passes, stat,
+  with_feed,
+}
 
 with scenarios, Peers = FakeProvider.new()
 
-fn is_stale() -> Bool { anonymous().get("/matches/derby").json_at("stale") == "true" }
-
 fn says_it_cant_save() -> Bool { failing_calls().last() == "save" and is_stale() }
 
-fn with_one_pass(scene: fn()) {
-  with_server(() => {
-    Peers.publish(passes(1))
-    expect catches_up(1)
-    scene()
-  })
-}
-
 test "while the disk refuses events, the feed says so, sheets are stale and streams are told" {
-  with_one_pass(() => {
-    stream = anonymous().stream("/matches/derby/live")
+  with_feed(passes(1), () => {
+    stream = open_stream()
     expect stream.next(1s).header("event") == "changed"
-    first_sheet = anonymous().get("/matches/derby?at=1").body
+    first_sheet = get("/matches/derby?at=1").body
 
     set_disk_fault(each(:full, :error))
     Peers.publish(passes(300))
     expect stream.next(10s).header("event") == "changed"
     expect failing_calls() == ["save"] and is_stale()
-    expect anonymous().get("/matches/derby").int_at("revision") == 1 and stat(0, "passes") == 1
-    expect anonymous().get("/matches/derby?at=1").body == first_sheet
-    expect anonymous().get("/healthz").status() == 200
+    expect get("/matches/derby").int_at("revision") == 1 and stat(0, "passes") == 1
+    expect get("/matches/derby?at=1").body == first_sheet
+    expect get("/healthz").status() == 200
 
     since = failures("since")
     wait(30s)
@@ -45,7 +36,7 @@ test "while the disk refuses events, the feed says so, sheets are stale and stre
 }
 
 test "dropped events that can't be saved show until they are, though live pages are empty" {
-  with_one_pass(() => {
+  with_feed(passes(1), () => {
     set_disk_fault(each(:full, :error))
     Peers.drop_from_live(List.filled_by(300, i => i + 2))
     Peers.publish(passes(300))
@@ -60,7 +51,7 @@ test "dropped events that can't be saved show until they are, though live pages 
 }
 
 test "a disk that hangs shows as one that refuses does" {
-  with_one_pass(() => {
+  with_feed(passes(1), () => {
     set_disk_fault(:slow(40s))
     Peers.publish(passes(300))
     expect becomes_true(10s, says_it_cant_save)
@@ -94,7 +85,7 @@ fn sent_by(time: Moment) -> Int { Peers.first_sent.count((_, sent_at) => sent_at
 
 // This goes by the provider's own record of what it has sent.
 fn expect_unsaved_events_to_show() {
-  status = anonymous().get("/feed")
+  status = get("/feed")
   saved = status.int_at("applied_through") + status.int_at("held")
   if saved < sent_by(from_now(0s) - 10s) { expect says_it_cant_save() }
   if saved == Peers.first_sent.size { expect not failing_calls().has("save") }
@@ -103,7 +94,7 @@ fn expect_unsaved_events_to_show() {
 test "whatever the disk does, the feed has a save failure just while a sent event isn't saved" (
   steps: Steps,
 ) {
-  with_one_pass(() => {
+  with_feed(passes(1), () => {
     // The status has to be read at one moment, and not at the very moment of a call.
     sim.set_max_delay(0ms)
     wait(125ms)
