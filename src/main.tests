@@ -1,15 +1,14 @@
 // These tests run the real server on a simulated network, disk and clock.
 import json
 import server/scenarios {
-  OpenStream, Peers, Reply, becomes_true, checkpoint, consistently, peer_address, power_loss,
-  set_disk_fault, set_peer, start, wait,
+  Peers, becomes_true, checkpoint, consistently, power_loss, set_peer, start, wait,
 }
 import ./scenes/fake_provider {
   FakeProvider, Flaw, Outage, foul, full_time, goal, pass, pass_in, play, retraction, substitution,
 }
 import ./scenes/scene {
-  applied_through, catches_up, failing_calls, failures, from_now, get, open_stream, passes,
-  shortest_pause, sizes_asked, stat, with_server,
+  applied_through, catches_up, failing_calls, failures, from_now, get, passes, shortest_pause,
+  sizes_asked, stat, with_server,
 }
 
 with scenarios, Peers = FakeProvider.new()
@@ -44,16 +43,6 @@ test "the feed is picked up soon after the provider's trouble ends" {
     wait(2m)
     expect applied_through() == 0
     set_peer("provider", :ok)
-    expect catches_up(1, 16s)
-  })
-}
-
-test "events that couldn't be saved are read again" {
-  with_server(() => {
-    set_disk_fault(:full)
-    Peers.publish([pass(1, "ann")])
-    expect consistently(5s, () => applied_through() == 0)
-    set_disk_fault(:ok)
     expect catches_up(1, 16s)
   })
 }
@@ -111,43 +100,6 @@ test "a gap that the provider can't fill is asked for until it can, even days la
   })
 }
 
-test "a gap isn't asked for again while the provider has said to wait" {
-  with_server(() => {
-    Peers.pause("events", 429, until: from_now(1m))
-    Peers.drop_from_live([1])
-    Peers.publish(passes(2))
-    expect catches_up(2, 75s)
-    expect Peers.calls_refused == 1
-  })
-}
-
-test "each call waits as long as the provider says, and is then made again" {
-  with_server(() => {
-    pause = each(3s, 45s, 5m)
-    Peers.pause(each("live", "events"), each(429, 503), until: from_now(pause))
-    Peers.drop_from_live([1])
-    Peers.publish(passes(2))
-    wait(pause)
-    expect catches_up(2, 11s)
-    expect Peers.calls_refused == 1
-  })
-}
-
-test "a wait that the provider asked for is cut short by a shutdown" {
-  with_server(() => {
-    Peers.pause(each("live", "events"), 429, until: from_now(1h))
-    Peers.drop_from_live([1])
-    Peers.publish(passes(2))
-    expect becomes_true(2s, () => Peers.calls_refused == 1)
-    since = checkpoint()
-    scenarios.send_sigterm()
-    expect becomes_true(2s, () => since.exit_codes() == [0])
-
-    // A job's try gets a few seconds to finish, as a request does.
-    expect checkpoint().at - since.at < 8_000
-  })
-}
-
 test "the next gap is asked for, though the live feed has gone quiet and the power has failed" {
   with_server(() => {
     for seq in [1, 3] { Peers.withhold(seq) }
@@ -169,19 +121,6 @@ test "a gap that's longer than a page is asked for a page at a time" {
     Peers.publish(passes(601))
     expect catches_up(601, 5s)
     expect Peers.ranges_asked == [(1, 500), (501, 600)]
-  })
-}
-
-test "a backlog of more than a batch is applied, though nothing more arrives" {
-  with_server(() => {
-    Peers.withhold(1)
-    Peers.publish(passes(1))
-    for seq in 2..=1100 { Peers.keep_sending(seq, pass(1, "ann")) }
-    expect becomes_true(2s, () => get("/feed").int_at("held") == 1099)
-
-    Peers.stop_repeating()
-    Peers.stop_withholding()
-    expect catches_up(1100, 15s)
   })
 }
 
@@ -228,26 +167,6 @@ test "a correction waits for a retraction that went missing, so the goal is neve
     expect catches_up(3, 15s)
     expect stat(0, "assists") == 1 and stat(1, "goals") == 1
     expect get("/matches/derby").text_at("players.1.player") == "cy"
-  })
-}
-
-test "a retraction that the live feed drops is found, though no event follows it" {
-  with_server(() => {
-    Peers.drop_from_live([3])
-    Peers.publish([pass(8, "bo"), goal(9, "bo", "al"), retraction(2)])
-    expect catches_up(3, 35s)
-    expect stat(0, "goals") == 0 and stat(0, "passes") == 1
-  })
-}
-
-test "a check for dropped events that fails is made again, and doesn't hold up the live feed" {
-  with_server(() => {
-    Peers.pause("events", each(404, 429), until: from_now(50s))
-    wait(35s)
-    Peers.drop_from_live([2])
-    Peers.publish(passes(2))
-    expect catches_up(1) and Peers.calls_refused == 1
-    expect catches_up(2, 50s)
   })
 }
 
@@ -359,50 +278,6 @@ test "bad events that keep coming add at most a line to the log for each page" {
   })
 }
 
-// Does what a dashboard does: waits to be told of a change, and then reads the sheet.
-fn next_sheet(dashboard: OpenStream, time: Duration = 2s) -> Reply {
-  expect dashboard.next(time).header("event") == "changed"
-  get("/matches/derby")
-}
-
-test "open dashboards are told of each change to their match, and no other" {
-  with_server(() => {
-    dashboards = [open_stream(), open_stream()]
-    for dashboard in dashboards { expect next_sheet(dashboard).status() == 404 }
-
-    Peers.publish([goal(9, "bo", "al")])
-    for dashboard in dashboards {
-      expect next_sheet(dashboard).text_at("players.1.player") == "bo"
-    }
-
-    Peers.publish([retraction(1), goal(9, "cy", "al")])
-    for dashboard in dashboards {
-      expect next_sheet(dashboard).text_at("players.1.player") == "cy"
-    }
-
-    Peers.publish([pass(10, "di").replace("derby", "cup")])
-    expect catches_up(4)
-    for dashboard in dashboards { expect dashboard.read_for(2s).is_empty() }
-  })
-}
-
-test "a dashboard is told of nothing past a gap until it's filled" {
-  with_server(() => {
-    Peers.publish(passes(1))
-    expect catches_up(1)
-    dashboard = open_stream()
-    expect next_sheet(dashboard).int_at("players.0.passes") == 1
-
-    Peers.withhold(2)
-    Peers.publish(passes(2))
-    warned = next_sheet(dashboard)
-    expect warned.json_at("stale") == "true" and warned.int_at("players.0.passes") == 1
-    expect dashboard.read_for(5s).is_empty()
-    Peers.stop_withholding()
-    expect next_sheet(dashboard, 15s).int_at("players.0.passes") == 3
-  })
-}
-
 // The live feed and the refetch both write to the ledger here, in many orders, among crashes, disk
 // faults and lost replies.
 test "whatever fails, the corrected statistics come out the same" {
@@ -499,15 +374,6 @@ test "a gap is filled in smaller pages by a provider that's too slow for a full 
   })
 }
 
-test "events that the live feed dropped from its end are found in one check, however small its pages" {
-  with_server(() => {
-    Peers.spoil(6, :stray_quote)
-    Peers.drop_from_live(List.filled_by(10, i => i + 1))
-    Peers.publish(passes(10))
-    expect catches_up(5, 35s)
-  })
-}
-
 test "once an outage is over, one small page shows it, and the rest are full" {
   with_server(() => {
     Peers.break_down(each(Outage.all))
@@ -550,44 +416,6 @@ test "after an outage's first minute, smaller pages bring no extra calls" {
     expect shortest_pause("live", after: settled_at) is some(pause) and pause >= 10s
     expect shortest_pause("events", after: settled_at) is some(pause)
       and pause >= if has_gap { 10s } else { 30s }
-  })
-}
-
-test "a gap isn't asked for while the check for dropped events has been told to wait" {
-  with_server(() => {
-    Peers.pause("events", 429, until: from_now(90s))
-    wait(35s)
-    Peers.drop_from_live([1])
-    Peers.publish(passes(2))
-    expect catches_up(2, 1m)
-    expect Peers.calls_refused == 1
-  })
-}
-
-// What the provider does in one stretch of 20 seconds.
-type Stretch = quiet | opens_a_gap | fills_the_gap_live
-type Stretches = List<Stretch> where it.size <= 6
-
-test "however gaps come and go, no call is made while it's been told to wait" (
-  stretches: Stretches,
-) {
-  with_server(() => {
-    Peers.pause("events", 429, until: from_now(1h))
-    var missing = 1
-    for stretch in stretches {
-      match stretch {
-        :quiet => {}
-        :opens_a_gap => Peers.keep_sending(missing + 1, pass(1, "ann"))
-        :fills_the_gap_live => {
-          for seq in missing..missing + 2 { Peers.keep_sending(seq, pass(1, "ann")) }
-          missing += 2
-        }
-      }
-
-      wait(20s)
-    }
-
-    expect Peers.calls_refused <= 1
   })
 }
 

@@ -1,13 +1,23 @@
 // Watches the real server while its disk won't take the provider's events.
 import sim
 import server/scenarios { DiskFault, Peers, becomes_true, consistently, set_disk_fault, wait }
-import ./fake_provider { FakeProvider }
+import ./fake_provider { FakeProvider, pass }
 import ./scene {
-  catches_up, failing_calls, failures, from_now, get, is_stale, open_stream, passes, stat,
-  with_feed,
+  applied_through, catches_up, failing_calls, failures, from_now, get, is_stale, open_stream,
+  passes, stat, with_feed, with_server,
 }
 
 with scenarios, Peers = FakeProvider.new()
+
+test "events that couldn't be saved are read again" {
+  with_server(() => {
+    set_disk_fault(:full)
+    Peers.publish([pass(1, "ann")])
+    expect consistently(5s, () => applied_through() == 0)
+    set_disk_fault(:ok)
+    expect catches_up(1, 16s)
+  })
+}
 
 fn says_it_cant_save() -> Bool { failing_calls().last() == "save" and is_stale() }
 

@@ -1,13 +1,57 @@
-// Sends generated feeds through the real server, and compares what an open dashboard ends up
-// showing with the fresh count.
+// Watches the real server tell open dashboards of changes. On generated feeds, what they end up
+// showing is compared with the fresh count.
 import json
-import server/scenarios { Peers, power_loss, start }
-import ./fake_provider { FakeProvider, play, retraction }
-import ./scene { Dashboard, catches_up, with_server }
+import server/scenarios { OpenStream, Peers, Reply, power_loss, start }
+import ./fake_provider { FakeProvider, goal, pass, play, retraction }
+import ./scene { Dashboard, catches_up, get, open_stream, passes, with_server }
 import ../fresh_count { Deed, Fixture, Happening, Player, Time, expect_fresh_count, unretracted }
 import ../sheet { Sheet }
 
 with scenarios, Peers = FakeProvider.new()
+
+// Does what a dashboard does: waits to be told of a change, and then reads the sheet.
+fn next_sheet(dashboard: OpenStream, time: Duration = 2s) -> Reply {
+  expect dashboard.next(time).header("event") == "changed"
+  get("/matches/derby")
+}
+
+test "open dashboards are told of each change to their match, and no other" {
+  with_server(() => {
+    dashboards = [open_stream(), open_stream()]
+    for dashboard in dashboards { expect next_sheet(dashboard).status() == 404 }
+
+    Peers.publish([goal(9, "bo", "al")])
+    for dashboard in dashboards {
+      expect next_sheet(dashboard).text_at("players.1.player") == "bo"
+    }
+
+    Peers.publish([retraction(1), goal(9, "cy", "al")])
+    for dashboard in dashboards {
+      expect next_sheet(dashboard).text_at("players.1.player") == "cy"
+    }
+
+    Peers.publish([pass(10, "di").replace("derby", "cup")])
+    expect catches_up(4)
+    for dashboard in dashboards { expect dashboard.read_for(2s).is_empty() }
+  })
+}
+
+test "a dashboard is told of nothing past a gap until it's filled" {
+  with_server(() => {
+    Peers.publish(passes(1))
+    expect catches_up(1)
+    dashboard = open_stream()
+    expect next_sheet(dashboard).int_at("players.0.passes") == 1
+
+    Peers.withhold(2)
+    Peers.publish(passes(2))
+    warned = next_sheet(dashboard)
+    expect warned.json_at("stale") == "true" and warned.int_at("players.0.passes") == 1
+    expect dashboard.read_for(5s).is_empty()
+    Peers.stop_withholding()
+    expect next_sheet(dashboard, 15s).int_at("players.0.passes") == 3
+  })
+}
 
 fn Happening.json(self) -> Text {
   match self {

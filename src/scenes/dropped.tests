@@ -1,9 +1,38 @@
 // Watches the real server find events that the live feed dropped from its end.
 import server/scenarios { Peers, becomes_true, wait }
-import ./fake_provider { FakeProvider, Outage }
+import ./fake_provider { FakeProvider, Outage, goal, pass, retraction }
 import ./scene { catches_up, from_now, passes, shortest_pause, sizes_asked, stat, with_server }
 
 with scenarios, Peers = FakeProvider.new()
+
+test "a retraction that the live feed drops is found, though no event follows it" {
+  with_server(() => {
+    Peers.drop_from_live([3])
+    Peers.publish([pass(8, "bo"), goal(9, "bo", "al"), retraction(2)])
+    expect catches_up(3, 35s)
+    expect stat(0, "goals") == 0 and stat(0, "passes") == 1
+  })
+}
+
+test "a check for dropped events that fails is made again, and doesn't hold up the live feed" {
+  with_server(() => {
+    Peers.pause("events", each(404, 429), until: from_now(50s))
+    wait(35s)
+    Peers.drop_from_live([2])
+    Peers.publish(passes(2))
+    expect catches_up(1) and Peers.calls_refused == 1
+    expect catches_up(2, 50s)
+  })
+}
+
+test "events that the live feed dropped from its end are found in one check, however small its pages" {
+  with_server(() => {
+    Peers.spoil(6, :stray_quote)
+    Peers.drop_from_live(List.filled_by(10, i => i + 1))
+    Peers.publish(passes(10))
+    expect catches_up(5, 35s)
+  })
+}
 
 fn publish_and_drop(count: Int, from: Int) {
   Peers.drop_from_live(List.filled_by(count, i => from + i))

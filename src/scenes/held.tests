@@ -1,6 +1,6 @@
 // Watches the real server count events that it had held, with no more help from the provider.
 import server/scenarios { Peers, becomes_true, set_disk_fault, wait }
-import ./fake_provider { FakeProvider, Outage }
+import ./fake_provider { FakeProvider, Outage, pass }
 import ./scene { catches_up, failing_calls, from_now, get, passes, stat, with_server }
 
 with scenarios, Peers = FakeProvider.new()
@@ -81,5 +81,18 @@ test "held events that the disk won't let be counted show as a failure until it 
 
     set_disk_fault(:ok)
     expect catches_up(1_200, 15s) and failing_calls() == ["live", "events"]
+  })
+}
+
+test "a backlog of more than a batch is applied, though nothing more arrives" {
+  with_server(() => {
+    Peers.withhold(1)
+    Peers.publish(passes(1))
+    for seq in 2..=1100 { Peers.keep_sending(seq, pass(1, "ann")) }
+    expect becomes_true(2s, () => get("/feed").int_at("held") == 1099)
+
+    Peers.stop_repeating()
+    Peers.stop_withholding()
+    expect catches_up(1100, 15s)
   })
 }

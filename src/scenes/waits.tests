@@ -1,11 +1,86 @@
-// Watches the real server heed a refusal's Retry-After, whatever becomes of its body.
+// Watches the real server heed a refusal's Retry-After.
 import server/scenarios {
   Behavior, Checkpoint, Peers, becomes_true, checkpoint, consistently, set_peer_behavior, wait,
 }
-import ./fake_provider { FakeProvider }
-import ./scene { failing_calls, passes, with_server }
+import ./fake_provider { FakeProvider, pass }
+import ./scene { catches_up, failing_calls, from_now, passes, with_server }
 
 with scenarios, Peers = FakeProvider.new()
+
+test "each call waits as long as the provider says, and is then made again" {
+  with_server(() => {
+    pause = each(3s, 45s, 5m)
+    Peers.pause(each("live", "events"), each(429, 503), until: from_now(pause))
+    Peers.drop_from_live([1])
+    Peers.publish(passes(2))
+    wait(pause)
+    expect catches_up(2, 11s)
+    expect Peers.calls_refused == 1
+  })
+}
+
+test "a gap isn't asked for again while the provider has said to wait" {
+  with_server(() => {
+    Peers.pause("events", 429, until: from_now(1m))
+    Peers.drop_from_live([1])
+    Peers.publish(passes(2))
+    expect catches_up(2, 75s)
+    expect Peers.calls_refused == 1
+  })
+}
+
+test "a gap isn't asked for while the check for dropped events has been told to wait" {
+  with_server(() => {
+    Peers.pause("events", 429, until: from_now(90s))
+    wait(35s)
+    Peers.drop_from_live([1])
+    Peers.publish(passes(2))
+    expect catches_up(2, 1m)
+    expect Peers.calls_refused == 1
+  })
+}
+
+test "a wait that the provider asked for is cut short by a shutdown" {
+  with_server(() => {
+    Peers.pause(each("live", "events"), 429, until: from_now(1h))
+    Peers.drop_from_live([1])
+    Peers.publish(passes(2))
+    expect becomes_true(2s, () => Peers.calls_refused == 1)
+    since = checkpoint()
+    scenarios.send_sigterm()
+    expect becomes_true(2s, () => since.exit_codes() == [0])
+
+    // A job's try gets a few seconds to finish, as a request does.
+    expect checkpoint().at - since.at < 8_000
+  })
+}
+
+// What the provider does in one stretch of 20 seconds.
+type Stretch = quiet | opens_a_gap | fills_the_gap_live
+type Stretches = List<Stretch> where it.size <= 6
+
+test "however gaps come and go, no call is made while it's been told to wait" (
+  stretches: Stretches,
+) {
+  with_server(() => {
+    Peers.pause("events", 429, until: from_now(1h))
+    var missing = 1
+    for stretch in stretches {
+      match stretch {
+        :quiet => {}
+        :opens_a_gap => Peers.keep_sending(missing + 1, pass(1, "ann"))
+        :fills_the_gap_live => {
+          for seq in missing..missing + 2 { Peers.keep_sending(seq, pass(1, "ann")) }
+          missing += 2
+        }
+      }
+
+      wait(20s)
+    }
+
+    expect Peers.calls_refused <= 1
+  })
+}
 
 type BodyFate = whole | byte_short | missing | bad_chunks | too_large | stalls
 
