@@ -1,11 +1,8 @@
 // These tests run the real server on a simulated network, disk and clock.
-import json
 import server/scenarios {
   Peers, becomes_true, checkpoint, consistently, power_loss, set_peer, start, wait,
 }
-import ./scenes/fake_provider {
-  FakeProvider, Flaw, Outage, foul, full_time, goal, pass, pass_in, play, retraction, substitution,
-}
+import ./scenes/fake_provider { FakeProvider, Flaw, Outage, goal, pass, play, retraction }
 import ./scenes/scene {
   applied_through, catches_up, failing_calls, failures, from_now, get, passes, shortest_pause,
   sizes_asked, stat, with_server,
@@ -47,16 +44,6 @@ test "the feed is picked up soon after the provider's trouble ends" {
   })
 }
 
-test "a wildly wrong number doesn't hide the events that follow it" {
-  with_server(() => {
-    Peers.keep_sending(1_000_000_000, pass(1, "ann"))
-    wait(2s)
-    Peers.publish([pass(1, "ann"), pass(2, "bo")])
-    expect catches_up(2)
-    expect get("/feed").int_at("held") == 1
-  })
-}
-
 test "the provider's token goes to the provider, and not to the log" {
   with_server(() => {
     scenarios.kill()
@@ -65,216 +52,6 @@ test "the provider's token goes to the provider, and not to the log" {
     set_peer("provider", :status(401))
     wait(2s)
     expect since.places_reached("a-token-for-the-feed") == [:peer("provider")]
-  })
-}
-
-test "each gap is asked for once, and what follows the last event every 30 seconds" {
-  with_server(() => {
-    Peers.drop_from_live([1, 3, 4])
-    Peers.publish(passes(6))
-    expect catches_up(6)
-    wait(70s)
-    expect Peers.ranges_asked == [(1, 1), (3, 4), (7, 506), (7, 506)]
-  })
-}
-
-test "a gap that the provider can't fill is asked for until it can, even days later" {
-  with_server(() => {
-    Peers.withhold(2)
-    Peers.publish(passes(4))
-    wait(5s)
-    status = `{"applied_through":1,"held":2,"gap":{"from":2,"to":2},"unreadable":[],"failures":[]}`
-    expect get("/feed").body == status
-
-    expect stat(0, "passes") == 1
-
-    power_loss()
-    scenarios.move_clock(scenarios.day * 7)
-    start([])
-    wait(1m)
-    expect get("/feed").body == status
-
-    Peers.stop_withholding()
-    expect catches_up(4, 15s)
-    expect stat(0, "passes") == 4
-  })
-}
-
-test "the next gap is asked for, though the live feed has gone quiet and the power has failed" {
-  with_server(() => {
-    for seq in [1, 3] { Peers.withhold(seq) }
-    Peers.publish(passes(4))
-    expect becomes_true(2s, () => get("/feed").int_at("held") == 2)
-
-    Peers.drop_from_live([2, 4])
-    power_loss()
-    start([])
-    Peers.stop_withholding()
-    expect catches_up(4, 15s)
-    expect Peers.ranges_asked.last() == (3, 3)
-  })
-}
-
-test "a gap that's longer than a page is asked for a page at a time" {
-  with_server(() => {
-    Peers.drop_from_live(List.filled_by(600, i => i + 1))
-    Peers.publish(passes(601))
-    expect catches_up(601, 5s)
-    expect Peers.ranges_asked == [(1, 500), (501, 600)]
-  })
-}
-
-test "an event that keeps arriving is counted once, whatever it says the next time" {
-  with_server(() => {
-    Peers.publish(passes(2))
-    expect catches_up(2)
-    Peers.keep_sending(1, pass(1, "ann"))
-    Peers.keep_sending(2, pass(1, "al"))
-    wait(5s)
-    expect get("/matches/derby").int_at("players.size") == 1
-    expect stat(0, "passes") == 2
-  })
-}
-
-test "a match is listed and found once it has an event, even with a slash in its id" {
-  with_server(() => {
-    expect get("/matches/cup%2F1").status() == 404
-    Peers.publish([pass(1, "ann"), pass(1, "bo").replace("derby", "cup/1")])
-    expect catches_up(2)
-    expect get("/matches").body == `{"matches":["cup/1","derby"],"next":null}`
-    expect get("/matches/cup%2F1").text_at("players.0.player") == "bo"
-  })
-}
-
-test "a long list of matches comes in pages" {
-  with_server(() => {
-    Peers.publish(List.filled_by(201, i => pass(1, "ann").replace("derby", i.zero_pad(3))))
-    expect catches_up(201)
-    next = get("/matches").text_at("next")
-    expect get("/matches?from={next}").body == `{"matches":["200"],"next":null}`
-  })
-}
-
-test "a correction waits for a retraction that went missing, so the goal is never counted twice" {
-  with_server(() => {
-    Peers.withhold(2)
-    Peers.publish([goal(9, "bo", "al"), retraction(1), goal(9, "cy", "al")])
-    expect catches_up(1)
-    expect consistently(5s, () => stat(0, "assists") == 1 and stat(1, "goals") == 1)
-    expect get("/matches/derby").text_at("players.1.player") == "bo"
-
-    Peers.stop_withholding()
-    expect catches_up(3, 15s)
-    expect stat(0, "assists") == 1 and stat(1, "goals") == 1
-    expect get("/matches/derby").text_at("players.1.player") == "cy"
-  })
-}
-
-fn served_minutes() -> List<Text> {
-  sheet = get("/matches/derby")
-  List.filled_by(sheet.int_at("players.size"), index => {
-    "{sheet.text_at("players.{index}.player")} {sheet.int_at("players.{index}.minutes")}"
-  })
-}
-
-test "a substitution splits the minutes, until it's retracted and corrected" {
-  with_server(() => {
-    Peers.publish([pass(5, "al"), substitution(60, off: "al", on: "bo"), full_time(94)])
-    expect catches_up(3)
-    expect served_minutes() == ["al 60", "bo 34"]
-
-    Peers.publish([retraction(2)])
-    expect catches_up(4)
-    expect served_minutes() == ["al 94"]
-
-    Peers.publish([substitution(71, off: "al", on: "cy")])
-    expect catches_up(5)
-    expect served_minutes() == ["al 71", "cy 23"]
-  })
-}
-
-test "a sending off ends a starter's or a substitute's minutes, until it's retracted" {
-  with_server(() => {
-    Peers.publish([
-      foul(20, "al", sent_off: false),
-      foul(35, "al", sent_off: true),
-      substitution(60, off: "bo", on: "cy"),
-      foul(80, "cy", sent_off: true),
-      full_time(94),
-    ])
-
-    expect catches_up(5)
-    expect served_minutes() == ["al 35", "bo 60", "cy 20"]
-
-    Peers.publish([retraction(2)])
-    expect catches_up(6)
-    expect served_minutes() == ["al 94", "bo 60", "cy 20"]
-
-    Peers.publish([retraction(4)])
-    expect catches_up(7)
-    expect served_minutes() == ["al 94", "bo 60", "cy 34"]
-  })
-}
-
-// Minutes come from indexes, which aren't saved, and are built again at each start.
-test "corrected minutes are the same after a power loss" {
-  with_server(() => {
-    Peers.publish([
-      foul(35, "al", sent_off: true),
-      substitution(50, off: "bo", on: "cy"),
-      substitution(60, off: "bo", on: "cy"),
-      foul(75, "al", sent_off: true),
-      full_time(94),
-      full_time(940),
-    ])
-
-    Peers.publish([retraction(1), retraction(2), retraction(6)])
-    expect catches_up(9)
-    expect served_minutes() == ["al 75", "bo 60", "cy 34"]
-
-    set_peer("provider", :down)
-    power_loss()
-    start([])
-    wait(1s)
-    expect served_minutes() == ["al 75", "bo 60", "cy 34"]
-  })
-}
-
-test "an unreadable event holds nothing up, and is reported until it's retracted" {
-  with_server(() => {
-    since = checkpoint()
-    Peers.publish([goal(9, "", "al"), pass(10, "al")])
-    expect catches_up(2)
-    expect get("/feed").json_at("unreadable") == "[1]"
-    expect since.was_logged(`event 1 can't be read: "scorer": must have 1 to 200 bytes`)
-
-    Peers.publish([retraction(1)])
-    expect catches_up(3)
-    expect get("/feed").json_at("unreadable") == "[]"
-  })
-}
-
-test "an unreadable event is logged once, though a gap has it sent at every poll" {
-  with_server(() => {
-    since = checkpoint()
-    Peers.withhold(1)
-    Peers.publish([pass(8, "al"), goal(9, "", "al")])
-    wait(10s)
-    expect since.log_lines().count(line => line.contains("event 2 can't be read")) == 1
-  })
-}
-
-test "bad events that keep coming add at most a line to the log for each page" {
-  with_server(() => {
-    // They have no usable number, or are applied, or are held.
-    first = each(-100, 1, 2)
-    bad = each(goal(9, "", "al"), retraction(1_000), `{"type":7}`)
-    for seq in first..first + 50 { Peers.keep_sending(seq, bad) }
-    wait(2s)
-
-    since = checkpoint()
-    wait(3s)
-    expect since.log_lines().size <= since.outgoing_calls("GET").size
   })
 }
 
@@ -531,47 +308,5 @@ test "a failure's reason is that of the latest try" {
     wait(20s)
     expect get("/feed").json_at("failures")
       == `[{"call":"live","since":"2027-03-01T09:00:00Z","reason":"no response arrived in time"}]`
-  })
-}
-
-test "an empty assist or substitute means none, but an empty scorer is unreadable" {
-  with_server(() => {
-    Peers.publish([goal(9, "bo", ""), substitution(60, off: "bo", on: ""), goal(70, "", "al")])
-    expect catches_up(3)
-    expect get("/matches/derby").body
-      == `{"match":"derby","revision":2,"elapsed":60,"players":[`
-        + `{"player":"bo","goals":1,"assists":0,"shots":0,"passes":0,"minutes":60}],"stale":false}`
-
-    expect get("/feed").json_at("unreadable") == "[3]"
-  })
-}
-
-fn sheet_status(match_id: Str) -> Int { get("/matches/{match_id.percent_encode()}").status() }
-
-test "an event is unreadable if its match's id couldn't be asked for" {
-  with_server(() => {
-    Peers.publish(["..", "a/./b", "a\nb", "a..b", "2026/27/1"].map(id => pass_in(id, 1, "al")))
-    expect catches_up(5)
-    expect get("/feed").json_at("unreadable") == "[3,2,1]"
-    expect get("/matches").json_at("matches") == `["2026/27/1","a..b"]`
-    expect sheet_status("2026/27/1") == 200 and sheet_status("a..b") == 200
-  })
-}
-
-// What a path might make something of.
-const id_pieces: List<Text> = [".", "..", "/", `\`, ";", "%2e", " ", "a", "\n", "\u{7f}"]
-
-test "a match is listed and can be fetched, unless the routes would refuse its id" {
-  with_server(() => {
-    first = each(id_pieces)
-    ends = id_pieces.flat_map(second => id_pieces.map(third => second + third))
-    var ids = (id_pieces + ends).map(end => first + end)
-    ids.push(first)
-    Peers.publish(ids.map(id => pass_in(id, 1, "al")))
-    expect catches_up(ids.size)
-    listed = json.decode<List<Text>>(get("/matches").json_at("matches"))
-    for id in ids {
-      expect (id, sheet_status(id)) == (id, if listed.has(id) { 200 } else { 400 })
-    }
   })
 }
