@@ -2,8 +2,13 @@
 import json
 import server/scenarios { FakeResponse, PeerRequest, Peers }
 
+pub const provider_routes: List<Text> = ["live", "events"]
+
 // What goes wrong with every reply that includes a certain event.
 pub type Flaw = stray_quote | stall | hang_up | server_error | no_number
+
+// How the provider treats one event.
+pub data Treatment { is_dropped: Bool, flaw: Flaw? }
 
 // What every call gets during an outage.
 pub table Outage | response: FakeResponse {
@@ -66,6 +71,11 @@ pub fn FakeProvider.pause(edit self, route: Str, status: Int, until: Moment) {
 }
 
 pub fn FakeProvider.spoil(edit self, seq: Int, flaw: Flaw) { @flaws[seq] = flaw }
+
+pub fn FakeProvider.treat(edit self, seq: Int, treatment: Treatment) {
+  if treatment.is_dropped { @drop_from_live([seq]) }
+  if treatment.flaw is some(flaw) { @spoil(seq, flaw) }
+}
 
 pub fn FakeProvider.break_down(edit self, outage: Outage) { @outage = outage }
 
