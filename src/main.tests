@@ -62,3 +62,19 @@ test "whatever fails, the corrected statistics come out the same" {
         + "]"
   })
 }
+
+fn has_data_folder() -> Bool {
+  scenarios.main_host().edit_disk(disk => disk.is_folder("events"))
+}
+
+test "without FEED_URL, the server says so and stops before it makes a data folder" {
+  // A scene makes the usual folder itself.
+  scenarios.run(main, autostart: false, settings: ["DATA=events"], () => {
+    ended = scenarios.run_command("")
+    expect ended.exit_code == 2 and ended.stderr.contains("FEED_URL")
+    expect not has_data_folder()
+
+    start(["FEED_URL={scenarios.peer_address("provider")}"])
+    expect has_data_folder()
+  })
+}

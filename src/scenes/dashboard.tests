@@ -2,7 +2,7 @@
 // showing is compared with the fresh count.
 import json
 import server/scenarios { OpenStream, Peers, Reply, power_loss, start }
-import ./fake_provider { FakeProvider, goal, pass, play, retraction }
+import ./fake_provider { FakeProvider, goal, pass, pass_in, play, retraction }
 import ./scene { Dashboard, catches_up, get, open_stream, passes, with_server }
 import ../fresh_count { Deed, Fixture, Happening, Player, Time, expect_fresh_count, unretracted }
 import ../sheet { Sheet }
@@ -50,6 +50,17 @@ test "a dashboard is told of nothing past a gap until it's filled" {
     expect dashboard.read_for(5s).is_empty()
     Peers.stop_withholding()
     expect next_sheet(dashboard, 15s).int_at("players.0.passes") == 3
+  })
+}
+
+test "one address may have 100 streams open, and each is told of a change" {
+  with_server(() => {
+    streams = List.filled_by(100, _ => open_stream("m"))
+    for stream in streams { expect stream.next(1s).header("event") == "changed" }
+    expect open_stream("m").response.status() == 429 and get("/feed").status() == 200
+
+    Peers.publish([pass_in("m", 1, "al")])
+    for stream in streams { expect stream.next(2s).header("event") == "changed" }
   })
 }
 

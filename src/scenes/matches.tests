@@ -1,8 +1,8 @@
 // Lists the real server's matches, and fetches them by odd ids.
 import json
 import server/scenarios { Peers }
-import ./fake_provider { FakeProvider, pass, pass_in }
-import ./scene { catches_up, get, with_server }
+import ./fake_provider { FakeProvider, pass, pass_in, retraction }
+import ./scene { catches_up, get, with_feed, with_server }
 
 with scenarios, Peers = FakeProvider.new()
 
@@ -52,5 +52,13 @@ test "a match is listed and can be fetched, unless the routes would refuse its i
     for id in ids {
       expect (id, sheet_status(id)) == (id, if listed.has(id) { 200 } else { 400 })
     }
+  })
+}
+
+test "a match is still listed and found once its only event is retracted" {
+  with_feed([pass_in("m", 7, "al"), retraction(1)], () => {
+    expect get("/matches").json_at("matches") == `["m"]`
+    expect get("/matches/m").body
+      == `{"match":"m","revision":2,"elapsed":0,"players":[],"stale":false}`
   })
 }

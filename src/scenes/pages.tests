@@ -1,5 +1,5 @@
 // Watches the real server ask for smaller pages while full ones can't be read.
-import server/scenarios { Peers, becomes_true, wait }
+import server/scenarios { Behavior, Peers, becomes_true, set_peer_behavior, wait }
 import ./fake_provider { FakeProvider, Outage, Treatment, play, provider_routes, provider_routes }
 import ./scene {
   applied_through, catches_up, failing_calls, from_now, get, passes, sizes_asked, stat, with_server,
@@ -96,5 +96,16 @@ test "once an outage is over, one small page shows it, and the rest are full" {
       sizes = sizes_asked(route, after: mended_at)
       expect sizes[0] == 1 and sizes[1..].all(size => size == 500)
     }
+  })
+}
+
+test "a page is read though it has a comment and trailing commas" {
+  with_server(() => {
+    body = `{"events":[/* late */ {"seq":1,"type":"pass","match":"m","minute":1,"player":"al",},]}`
+    set_peer_behavior("provider", Behavior { response: :status(200), path: "/live", body })
+    expect catches_up(1)
+    sheet = get("/matches/m")
+    expect sheet.text_at("players.0.player") == "al" and sheet.int_at("players.0.passes") == 1
+    expect failing_calls().is_empty()
   })
 }

@@ -1,7 +1,7 @@
 // Sends the real server events that make no sense.
 import server/scenarios { Peers, checkpoint, wait }
-import ./fake_provider { FakeProvider, goal, pass, retraction, substitution }
-import ./scene { catches_up, get, with_server }
+import ./fake_provider { FakeProvider, goal, pass, play, retraction, substitution }
+import ./scene { catches_up, get, is_stale, with_feed, with_server }
 
 with scenarios, Peers = FakeProvider.new()
 
@@ -52,5 +52,38 @@ test "bad events that keep coming add at most a line to the log for each page" {
     since = checkpoint()
     wait(3s)
     expect since.log_lines().size <= since.outgoing_calls("GET").size
+  })
+}
+
+fn list_down(from: Int, to: Int) -> Text {
+  "[{List.filled_by(from - to + 1, i => "{from - i}").join(",")}]"
+}
+
+test "the last 100 unreadable events are listed, so retracting one brings an earlier one back" {
+  with_feed(List.filled(101, play("goal", 9, "m").finish()), () => {
+    expect get("/feed").json_at("unreadable") == list_down(from: 101, to: 2)
+    expect get("/matches/m").status() == 404
+
+    Peers.publish([retraction(101)])
+    expect catches_up(102)
+    expect get("/feed").json_at("unreadable") == list_down(from: 100, to: 1)
+  })
+}
+
+fn goal_by(scorer: Str) -> Text { play("goal", 9, "m").put("scorer", scorer).finish() }
+
+fn scorer_line(player: Str) -> Text {
+  `{"player":"` + player + `","goals":1,"assists":0,"shots":0,"passes":0,"minutes":9}`
+}
+
+test "an unreadable retraction leaves its event counted, until a proper one comes" {
+  with_feed([goal_by("bo"), `{"type":"retraction","retracts":"1"}`, goal_by("cy")], () => {
+    expect get("/matches/m").json_at("players") == "[{scorer_line("bo")},{scorer_line("cy")}]"
+    expect not is_stale("m") and get("/feed").json_at("unreadable") == "[2]"
+
+    Peers.publish([retraction(1)])
+    expect catches_up(4)
+    expect get("/matches/m").json_at("players") == "[{scorer_line("cy")}]"
+    expect get("/feed").json_at("unreadable") == "[2]"
   })
 }

@@ -1,9 +1,12 @@
 // Watches the real server heed a refusal's Retry-After.
 import server/scenarios {
-  Behavior, Checkpoint, Peers, becomes_true, checkpoint, consistently, set_peer_behavior, wait,
+  Behavior, Checkpoint, Peers, becomes_true, checkpoint, consistently, set_peer_behavior, start,
+  wait,
 }
-import ./fake_provider { FakeProvider, pass }
-import ./scene { catches_up, failing_calls, from_now, passes, with_server }
+import ./fake_provider { FakeProvider, pass, pass_in }
+import ./scene {
+  catches_up, failing_calls, from_now, get, is_stale, passes, with_feed, with_server,
+}
 
 with scenarios, Peers = FakeProvider.new()
 
@@ -164,5 +167,19 @@ test "a gap that opens while the check's refusal is stalling waits too" {
     open_gap()
     wait(58s)
     expect calls_of("events", since) == 1
+  })
+}
+
+test "a restart ends a wait, and the failure that came with it" {
+  with_feed([pass_in("m", 1, "al")], () => {
+    Peers.pause("live", 429, until: from_now(1h))
+    expect becomes_true(2s, () => failing_calls() == ["live"]) and is_stale("m")
+
+    scenarios.kill()
+    Peers.pause("live", 429, until: from_now(0s))
+    Peers.publish([pass_in("m", 1, "al")])
+    start([])
+    expect catches_up(2, 5s) and get("/matches/m").int_at("players.0.passes") == 2
+    expect failing_calls().is_empty() and not is_stale("m")
   })
 }
