@@ -9,7 +9,8 @@ import os
 import shutil
 import time
 
-from season import feed, get, publish, start, start_provider, wait_until_applied
+from support.provider import feed, publish, start_provider
+from support.server import get, running, wait_until_applied
 
 WATCH_SECONDS = int(os.environ.get("WATCH_SECONDS", 15))
 
@@ -23,13 +24,9 @@ def publish_passes(count, **extra):
 def server_with_one_pass(folder, **settings):
     feed.clear()
     publish_passes(1)
-    server = start(start_provider(), DATA=folder, **settings)
-    try:
+    with running(start_provider(), DATA=folder, **settings):
         wait_until_applied(1)
         yield
-    finally:
-        server.kill()
-        server.wait()
 
 
 def says_it_cant_save(status):
@@ -48,7 +45,9 @@ def watch_counting_stop(seconds):
 
     warning, warned_at = status["failures"][-1], time.monotonic()
     while time.monotonic() - warned_at < seconds:
-        assert get("/feed")["failures"][-1:] == [warning] and get("/matches/m")["stale"]
+        status = get("/feed")
+        assert status["failures"][-1:] == [warning], f"{warning} didn't last: {status}"
+        assert get("/matches/m")["stale"]
         time.sleep(0.05)
     return warning
 

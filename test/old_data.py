@@ -9,7 +9,8 @@ import pathlib
 import tarfile
 import urllib.error
 
-from season import feed, get, publish, start, start_provider, wait_until_applied
+from support.provider import feed, publish, start_provider
+from support.server import get, running, wait_until_applied
 
 
 def brief(line):
@@ -77,8 +78,7 @@ def main():
     for _ in range(13):
         publish(type="full_time", match="derby", minute=94)
 
-    server = start(start_provider())
-    try:
+    with running(start_provider()):
         check_saved_history()
         publish(type="corner", match="derby", minute=80)
         publish(type="x" * 201, match="derby", minute=96)
@@ -86,8 +86,6 @@ def main():
         latest = [(9, "other", None), (14, "corner", None), (15, "other", None)]
         assert events("/matches/derby/events?since=8") == latest
         assert get("/matches/derby")["elapsed"] == 96
-    finally:
-        server.kill()
 
 
 main()

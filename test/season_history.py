@@ -8,9 +8,9 @@ import concurrent.futures
 import threading
 import time
 
-from season import (
-    current_sheet, feed, fresh_count, get, publish, start, start_provider, wait_until_applied
-)
+from support.model import fresh_count
+from support.provider import feed, publish, start_provider
+from support.server import current_sheet, get, running, wait_until_applied
 
 MATCHES = [f"m{n:03}" for n in range(380)]
 PASSES_PER_MATCH = 1_800
@@ -107,8 +107,7 @@ def check_counting_goes_on(path):
 
 
 def main():
-    server = start(start_provider())
-    try:
+    with running(start_provider()):
         publish_passes(MATCHES[:120])
         check_pages(MATCHES[:120])
         publish_passes(MATCHES[120:])
@@ -119,8 +118,6 @@ def main():
             assert len(timed("page of matches", f"/changes?{span}")["matches"]) == 50
         check_counting_goes_on(idle_changes)
         print({kind: round(seconds, 3) for kind, seconds in slowest.items()})
-    finally:
-        server.kill()
 
 
 main()
