@@ -133,13 +133,13 @@ fn keep_catching_up(edit state: State, edit _tx: Tx, _job: Text, _outcome: ()) {
 // Returns whether the page had news. It's safe to save the same events again, or from several tasks
 // at once.
 fn save(delivery: Delivery) -> Bool {
-  awaited = database.state().ledger.awaited(delivery.events.keys())
-  for batch in awaited.chunks(batch_size) {
-    while_saving(awaited, () => save_batch(delivery, batch))
+  to_take_in = database.state().ledger.unsaved_or_due(delivery.events.keys())
+  for batch in to_take_in.chunks(batch_size) {
+    while_saving(to_take_in, () => save_batch(delivery, batch))
   }
 
-  Unsaved.forget_saved(database.state().ledger, is_caught_up: awaited.is_empty())
-  not awaited.is_empty()
+  Unsaved.forget_saved(database.state().ledger, is_caught_up: to_take_in.is_empty())
+  not to_take_in.is_empty()
 }
 
 fn save_batch(delivery: Delivery, seqs: [Seq]) {

@@ -7,7 +7,7 @@ import ./event { Event, MatchId, Minute, Play, PlayerId, Seq, max_seq }
 import ./minutes { player_joining, player_leaving }
 import ./soundness {
   brings_on, counted_play, has_held_event, has_same_events, is_elapsed_time, is_named_before,
-  is_sound, is_waiting, keeps_retractions, names, revises_changes, takes_off,
+  is_sound, lacks_next_event, keeps_retractions, names, revises_changes, takes_off,
 }
 
 pub type Status =
@@ -104,7 +104,7 @@ pub fn Ledger.apply_ready(edit self, limit: Size) {
   claim has_same_events(old self, self) and @applied_through >= old @applied_through
 
   // It only stops early at a gap.
-  claim @applied_through == old @applied_through + limit or is_waiting(self)
+  claim @applied_through == old @applied_through + limit or lacks_next_event(self)
 
   for done in 0..limit {
     invariant @applied_through == old @applied_through + done
@@ -119,7 +119,7 @@ fn Ledger.apply_next(edit self) -> Bool {
   claim if is_sound(old self) { revises_changes(old self, self) }
   claim if is_sound(old self) { keeps_retractions(old self, self) }
   claim has_same_events(old self, self) and @applied_through >= old @applied_through
-  claim if result { @applied_through == old @applied_through + 1 } else { is_waiting(self) }
+  claim if result { @applied_through == old @applied_through + 1 } else { lacks_next_event(self) }
 
   seq = Seq.of(@applied_through + 1) else return false
   entry = @entries.get(seq) else return false
@@ -182,22 +182,24 @@ pub fn Ledger.plays_lost(self, match_id: MatchId, span: Span) -> List<Play> {
   retracted.to_list().filter(it => it.0 <= span.since).map(it => it.1.indexed_play())
 }
 
-// Returns the number of the event whose turn has come, if it has arrived.
+// Returns the number of the event that's due, if it has arrived.
 pub fn Ledger.next_ready(self) -> Seq? {
-  claim (result is none) == is_waiting(self)
+  claim (result is none) == lacks_next_event(self)
 
   next = try Seq.of(@applied_through + 1)
   if @entries.has(next) { next } else { none }
 }
 
-// Whether this event has yet to be saved, or its turn has come and it has yet to be applied.
-pub fn Ledger.awaits(self, seq: Seq) -> Bool {
+// An event is due when it's the next to be applied.
+pub fn Ledger.is_unsaved_or_due(self, seq: Seq) -> Bool {
   claim if @entries.row(seq) is none { result }
 
   not @entries.has(seq) or seq == @applied_through + 1
 }
 
-pub fn Ledger.awaited(self, seqs: [Seq]) -> List<Seq> { seqs.filter(seq => @awaits(seq)) }
+pub fn Ledger.unsaved_or_due(self, seqs: [Seq]) -> List<Seq> {
+  seqs.filter(seq => @is_unsaved_or_due(seq))
+}
 
 pub fn Ledger.held_count(self) -> Int { @entries.size() - @applied_through }
 
@@ -324,7 +326,7 @@ pub fn Ledger.gap(self) -> Gap? {
   }
 
   // None is overlooked.
-  claim if result is none and is_waiting(self) {
+  claim if result is none and lacks_next_event(self) {
     every seq: Seq {
       if seq > @applied_through { @entries.row(seq) is none }
     }

@@ -15,7 +15,7 @@ import ./ingest
 import ./provider { Provider, RangeTurn }
 import ./routes
 import ./state { database }
-import ./unsaved { Unsaved, Waiting }
+import ./unsaved { Unsaved, UnsavedEvents }
 import ./warning { FlipCount, Flips }
 
 fn add_routes(edit router: http.Router<()>) {
@@ -40,7 +40,7 @@ fn main() {
   with saved_state.Store = database.open(),
       Calls = Board.new(),
       RangeTurn = semaphore.Semaphore.new(1),
-      Unsaved = Waiting.new(),
+      Unsaved = UnsavedEvents.new(),
       Flips = FlipCount.new() {
     cores.each(config.core_count(port), _ => {
       with settings.Given = settings.give(provider), Http = client.new_pool() {

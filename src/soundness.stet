@@ -172,7 +172,7 @@ pub spec fn has_held_event(ledger: Ledger) -> Bool {
 }
 
 // Whether the next event has yet to arrive.
-pub spec fn is_waiting(ledger: Ledger) -> Bool {
+pub spec fn lacks_next_event(ledger: Ledger) -> Bool {
   ledger.applied_through == max_seq or ledger.entries.row(ledger.applied_through + 1) is none
 }
 

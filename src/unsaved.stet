@@ -17,16 +17,16 @@ pub table SaveFault | reason: Str {
 pub data Stoppage { since: Moment, fault: SaveFault }
 
 // It's only kept in memory, and all tasks and cores share it.
-pub locked port Unsaved = Waiting { stoppage, note_failure, forget_saved }
+pub locked port Unsaved = UnsavedEvents { stoppage, note_failure, forget_saved }
 
-pub type Waiting { seqs: Set<Seq> = Set(), latest: Stoppage? = none }
+pub type UnsavedEvents { seqs: Set<Seq> = Set(), latest: Stoppage? = none }
   claim @seqs.is_empty() or @latest is not none
 
-pub fn Waiting.new() -> Waiting { Waiting {} }
+pub fn UnsavedEvents.new() -> UnsavedEvents { UnsavedEvents {} }
 
-pub fn Waiting.stoppage(self) -> Stoppage? { @latest }
+pub fn UnsavedEvents.stoppage(self) -> Stoppage? { @latest }
 
-pub fn Waiting.note_failure(edit self, seqs: [Seq], fault: SaveFault, now: Moment) {
+pub fn UnsavedEvents.note_failure(edit self, seqs: [Seq], fault: SaveFault, now: Moment) {
   claim every seq: Seq { @seqs.has(seq) == ((old @seqs).has(seq) or seqs.has(seq)) }
   claim if old @latest is some(stoppage) { @latest?.since == stoppage.since }
 
@@ -36,15 +36,15 @@ pub fn Waiting.note_failure(edit self, seqs: [Seq], fault: SaveFault, now: Momen
 }
 
 // This goes by the ledger, since a save that failed may have been made, by this task or another.
-pub fn Waiting.forget_saved(edit self, ledger: Ledger, is_caught_up: Bool) {
+pub fn UnsavedEvents.forget_saved(edit self, ledger: Ledger, is_caught_up: Bool) {
   claim every seq: Seq {
-    @seqs.has(seq) == ((old @seqs).has(seq) and ledger.awaits(seq))
+    @seqs.has(seq) == ((old @seqs).has(seq) and ledger.is_unsaved_or_due(seq))
   }
 
   claim @latest is none or @latest == old @latest
   claim if @seqs.is_empty() and is_caught_up { @latest is none }
 
-  @seqs.retain(seq => ledger.awaits(seq))
+  @seqs.retain(seq => ledger.is_unsaved_or_due(seq))
 
   // Memory that's full still lets a page in now and then, so one page doesn't show that there's
   // room.
@@ -75,7 +75,7 @@ pub fn while_saving(seqs: [Seq], change: concurrent fn() fails error.Error) fail
 }
 
 fn note(seqs: [Seq], fault: SaveFault) {
-  Unsaved.note_failure(database.state().ledger.awaited(seqs), fault, Clock.now())
+  Unsaved.note_failure(database.state().ledger.unsaved_or_due(seqs), fault, Clock.now())
 }
 
 fn fault_of(cause: error.Cause) -> SaveFault {

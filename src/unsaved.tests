@@ -8,24 +8,24 @@ fn ledger_with(seqs: [Seq]) -> Ledger {
 }
 
 test "a stoppage lasts until the last of its events is saved, even one that's held past a gap" {
-  var waiting = Waiting.new()
-  waiting.note_failure([1, 3], :other, began)
-  waiting.note_failure([5], :disk_full, began + 5s)
-  waiting.forget_saved(ledger_with(each([1, 3], [3, 5], [1, 5])), is_caught_up: true)
-  expect waiting.stoppage() == Stoppage { since: began, fault: :disk_full }
+  var unsaved = UnsavedEvents.new()
+  unsaved.note_failure([1, 3], :other, began)
+  unsaved.note_failure([5], :disk_full, began + 5s)
+  unsaved.forget_saved(ledger_with(each([1, 3], [3, 5], [1, 5])), is_caught_up: true)
+  expect unsaved.stoppage() == Stoppage { since: began, fault: :disk_full }
 
-  waiting.forget_saved(ledger_with([1, 3, 5]), is_caught_up: false)
-  expect waiting.stoppage() is none
+  unsaved.forget_saved(ledger_with([1, 3, 5]), is_caught_up: false)
+  expect unsaved.stoppage() is none
 }
 
 test "once memory has been full, a stoppage lasts until there's nothing more to save" {
-  var waiting = Waiting.new()
-  waiting.note_failure([1], :memory_full, began)
-  waiting.forget_saved(ledger_with([1]), is_caught_up: false)
-  waiting.note_failure([2], :memory_full, began + 5s)
-  waiting.forget_saved(ledger_with([1, 2]), is_caught_up: false)
-  expect waiting.stoppage()?.since == began
+  var unsaved = UnsavedEvents.new()
+  unsaved.note_failure([1], :memory_full, began)
+  unsaved.forget_saved(ledger_with([1]), is_caught_up: false)
+  unsaved.note_failure([2], :memory_full, began + 5s)
+  unsaved.forget_saved(ledger_with([1, 2]), is_caught_up: false)
+  expect unsaved.stoppage()?.since == began
 
-  waiting.forget_saved(ledger_with([1, 2]), is_caught_up: true)
-  expect waiting.stoppage() is none
+  unsaved.forget_saved(ledger_with([1, 2]), is_caught_up: true)
+  expect unsaved.stoppage() is none
 }

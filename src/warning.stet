@@ -2,7 +2,7 @@
 import ./calls { Calls }
 import ./event { Seq }
 import ./ledger { Ledger }
-import ./soundness { is_waiting }
+import ./soundness { lacks_next_event }
 import ./unsaved { Unsaved }
 
 // How many times the warning has been seen to turn on or off, so it's odd while the warning is on.
@@ -38,7 +38,7 @@ pub fn Look.is_stale(self, ledger: Ledger) -> Bool {
 
 // The next event is missing, though a later one has arrived.
 spec fn is_held_up(ledger: Ledger) -> Bool {
-  is_waiting(ledger) and any seq: Seq {
+  lacks_next_event(ledger) and any seq: Seq {
     seq > ledger.applied_through and ledger.entries.row(seq) is not none
   }
 }
