@@ -1,4 +1,5 @@
 // How each of the provider's two calls has been going, and so how much to ask of it next.
+import ./failure { Failure }
 
 pub type Call = live | events
 
@@ -37,9 +38,6 @@ pub fn Fault.reason(self) -> Text {
   }
 }
 
-// An unbroken run of failed tries. `fault` and `asked` are those of the latest.
-pub data Trouble { since: Moment, tries: Int, fault: Fault, asked: PageSize }
-
 // Any other fault may be the page's doing too, as when a gateway gives up on it. But a provider
 // that's only busy now and then is read fastest in full pages.
 const tries_before_blaming_the_page = 3
@@ -55,7 +53,8 @@ pub data Window { from: Int, size: PageSize }
 
 pub type Health {
   pub readonly page_size: PageSize = full_page,
-  pub readonly trouble: Trouble? = none,
+  failure: Failure? = none,
+  one_event_failed: Bool = false,  // whether the latest try failed, though it was for just one
   pub readonly not_before: MonotonicTime? = none,  // when the provider's latest wait ends
   last_read: Window? = none,
   may_grow_at: Moment? = none,  // It only holds back a page that starts where `last_read` did.
@@ -75,25 +74,27 @@ pub fn Health.size_from(self, from: Int, now: Moment) -> PageSize {
 }
 
 fn Health.note_success(edit self, asked: Window) {
-  claim @trouble is none
+  claim @failure is none
 
   // Pages that work don't stay small.
   claim @page_size == 500 or @page_size >= 2 * old @page_size
 
   // If even one event couldn't be had, that was an outage or a bad event, and not the page's size.
-  @page_size = if @trouble?.asked == 1 { full_page } else { min(@page_size * 2, full_page) }
-  @trouble = none
+  @page_size = if @one_event_failed { full_page } else { min(@page_size * 2, full_page) }
+  @failure = none
+  @one_event_failed = false
   if @last_read?.from != asked.from { @may_grow_at = none }
   @last_read = asked
 }
 
 // Returns whether to try again at once, with a smaller page.
-fn Health.note_failure(edit self, asked: Window, fault: Fault, now: Moment) -> Bool {
-  claim @trouble?.fault == fault and @trouble?.since == ((old self).trouble?.since else now)
-  claim @trouble?.tries == ((old self).trouble?.tries else 0) + 1
+fn Health.note_failure(edit self, call: Call, asked: Window, fault: Fault, now: Moment) -> Bool {
+  claim @failure?.reason == fault.reason()
+  claim @failure?.since == ((old self).failure?.since else now)
+  claim @failure?.tries == ((old self).failure?.tries else 0) + 1
 
   // However a call keeps failing, it isn't left asking for the same page.
-  claim if @trouble is some(trouble) and trouble.tries >= 3 {
+  claim if @failure is some(failure) and failure.tries >= 3 {
     @page_size < asked.size or @page_size == 1
   }
 
@@ -107,10 +108,10 @@ fn Health.note_failure(edit self, asked: Window, fault: Fault, now: Moment) -> B
     }
   }
 
-  since = @trouble?.since else now
-  tries = (@trouble?.tries else 0) + 1
-  @trouble = Trouble { since, tries, fault, asked: asked.size }
-  if fault.is_of_page() or tries >= tries_before_blaming_the_page {
+  failure = Failure.after(@failure, call.name, fault.reason(), now)
+  @failure = failure
+  @one_event_failed = asked.size == 1
+  if fault.is_of_page() or failure.tries >= tries_before_blaming_the_page {
     @page_size = max(asked.size / 4, 1)
   }
 
@@ -119,7 +120,7 @@ fn Health.note_failure(edit self, asked: Window, fault: Fault, now: Moment) -> B
     return false
   }
 
-  fault.is_of_page() and asked.size > 1 and now - since < time_for_extra_tries
+  fault.is_of_page() and asked.size > 1 and now - failure.since < time_for_extra_tries
 }
 
 const time_between_skip_logs = 30s
@@ -136,14 +137,7 @@ fn Health.note_skip(edit self, from: Int, now: Moment) -> Bool {
 }
 
 // It's only kept in memory, and all tasks and cores share it.
-pub locked port Calls = Board {
-  health,
-  any_is_failing,
-  note_success,
-  note_failure,
-  note_skip,
-  put_off,
-}
+pub locked port Calls = Board { health, failures, note_success, note_failure, note_skip, put_off }
 
 pub type Board { live: Health = Health {}, events: Health = Health {} }
 
@@ -153,10 +147,13 @@ pub fn Board.health(self, call: Call) -> Health {
   if call is :live { @live } else { @events }
 }
 
-pub fn Board.any_is_failing(self) -> Bool {
-  claim result == (@live.trouble is not none or @events.trouble is not none)
+pub fn Board.failures(self) -> List<Failure> {
+  claim result.is_empty() == (@live.failure is none and @events.failure is none)
 
-  Call.all.any(call => @health(call).trouble is not none)
+  var failures = List<Failure>()
+  if @live.failure is some(failure) { failures.push(failure) }
+  if @events.failure is some(failure) { failures.push(failure) }
+  failures
 }
 
 fn Board.health_to_edit(self, call: Call) -> edit Health {
@@ -168,7 +165,7 @@ pub fn Board.note_success(edit self, call: Call, asked: Window) {
 }
 
 pub fn Board.note_failure(edit self, call: Call, asked: Window, fault: Fault, now: Moment) -> Bool {
-  @health_to_edit(call).note_failure(asked, fault, now)
+  @health_to_edit(call).note_failure(call, asked, fault, now)
 }
 
 pub fn Board.note_skip(edit self, call: Call, from: Int, now: Moment) -> Bool {

@@ -7,7 +7,7 @@ import ./event { Event, MatchId, Minute, Play, PlayerId, Seq, max_seq }
 import ./minutes { player_joining, player_leaving }
 import ./soundness {
   brings_on, counted_play, has_held_event, has_same_events, is_elapsed_time, is_named_before,
-  is_sound, lacks_next_event, keeps_retractions, names, revises_changes, takes_off,
+  is_sound, keeps_retractions, lacks_next_event, names, revises_changes, takes_off,
 }
 
 pub type Status =

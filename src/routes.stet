@@ -7,15 +7,14 @@ import time
 import server/http { Anyone, Request, WithSlashes }
 import server/updates
 import server/verbs { Verbs }
-import ./calls { Call, Calls }
 import ./causes { Cause, causes_in }
 import ./changes { MatchChange, change_in }
 import ./event { MatchId, Seq }
+import ./failure { Failure, current_failures }
 import ./ledger { Gap, Ledger, Position, Span }
 import ./past_sheet { sheet_at }
 import ./sheet { Sheet, sheet_for }
 import ./state { database }
-import ./unsaved { Unsaved }
 import ./warning { Look }
 
 pub fn add_routes(edit router: http.Router<()>) {
@@ -27,10 +26,11 @@ pub fn add_routes(edit router: http.Router<()>) {
   router.read("GET /changes", list_changes)
 }
 
-data Failure { call: Text, since: time.Timestamp, reason: Text }
+data ShownFailure { call: Text, since: time.Timestamp, reason: Text }
 
-fn Failure.new(call: Str, since: Moment, reason: Str) -> Failure {
-  Failure { call, since: time.Timestamp.of(since.round_down(1s)), reason }
+fn ShownFailure.new(failure: Failure) -> ShownFailure {
+  since = time.Timestamp.of(failure.since.round_down(1s))
+  ShownFailure { call: failure.call, since, reason: failure.reason }
 }
 
 data FeedStatus {
@@ -38,13 +38,13 @@ data FeedStatus {
   held: Int,
   gap: Gap?,
   unreadable: List<Seq>,
-  failures: List<Failure>,
+  failures: List<ShownFailure>,
 }
 
 FeedStatus is Json { writes_null = true }
 
 fn show_feed(_: Anyone, request: Request) -> FeedStatus {
-  failures = list_failures()
+  failures = current_failures().map(failure => ShownFailure(failure))
   database.read(request, state => FeedStatus {
     applied_through: state.ledger.applied_through,
     held: state.ledger.held_count(),
@@ -52,19 +52,6 @@ fn show_feed(_: Anyone, request: Request) -> FeedStatus {
     unreadable: state.ledger.unreadable(limit: 100),
     failures,
   })
-}
-
-fn list_failures() -> List<Failure> {
-  var failures = Call.all.filter_map(call => {
-    trouble = try Calls.health(call).trouble
-    Failure(call.name, trouble.since, trouble.fault.reason())
-  })
-
-  if Unsaved.stoppage() is some(stoppage) {
-    failures.push(Failure("save", stoppage.since, stoppage.fault.reason))
-  }
-
-  failures
 }
 
 const matches_per_page = 200

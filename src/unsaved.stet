@@ -2,6 +2,7 @@
 import error
 import tasks
 import ./event { Seq }
+import ./failure { Failure }
 import ./ledger { Ledger }
 import ./state { database }
 
@@ -13,26 +14,28 @@ pub table SaveFault | reason: Str {
   other             | "events couldn't be saved"
 }
 
-// An unbroken stretch of time with unsaved events. `fault` is that of the latest try.
-pub data Stoppage { since: Moment, fault: SaveFault }
-
 // It's only kept in memory, and all tasks and cores share it.
-pub locked port Unsaved = UnsavedEvents { stoppage, note_failure, forget_saved }
+pub locked port Unsaved = UnsavedEvents { failure, note_failure, forget_saved }
 
-pub type UnsavedEvents { seqs: Set<Seq> = Set(), latest: Stoppage? = none }
+pub type UnsavedEvents {
+  seqs: Set<Seq> = Set(),
+  latest: Failure? = none,
+  was_memory_full: Bool = false,  // at the latest try that failed
+}
   claim @seqs.is_empty() or @latest is not none
 
 pub fn UnsavedEvents.new() -> UnsavedEvents { UnsavedEvents {} }
 
-pub fn UnsavedEvents.stoppage(self) -> Stoppage? { @latest }
+pub fn UnsavedEvents.failure(self) -> Failure? { @latest }
 
 pub fn UnsavedEvents.note_failure(edit self, seqs: [Seq], fault: SaveFault, now: Moment) {
   claim every seq: Seq { @seqs.has(seq) == ((old @seqs).has(seq) or seqs.has(seq)) }
-  claim if old @latest is some(stoppage) { @latest?.since == stoppage.since }
+  claim if old @latest is some(failure) { @latest?.since == failure.since }
 
   if seqs.is_empty() { return }
   @seqs.extend(seqs)
-  @latest = Stoppage { since: @latest?.since else now, fault }
+  @latest = Failure.after(@latest, "save", fault.reason, now)
+  @was_memory_full = fault is :memory_full
 }
 
 // This goes by the ledger, since a save that failed may have been made, by this task or another.
@@ -48,7 +51,7 @@ pub fn UnsavedEvents.forget_saved(edit self, ledger: Ledger, is_caught_up: Bool)
 
   // Memory that's full still lets a page in now and then, so one page doesn't show that there's
   // room.
-  if @seqs.is_empty() and (is_caught_up or @latest?.fault != :memory_full) { @latest = none }
+  if @seqs.is_empty() and (is_caught_up or not @was_memory_full) { @latest = none }
 }
 
 // A disk that has hung gives no error.

@@ -7,25 +7,26 @@ fn ledger_with(seqs: [Seq]) -> Ledger {
   ledger
 }
 
-test "a stoppage lasts until the last of its events is saved, even one that's held past a gap" {
+test "a failure lasts until the last of its events is saved, even one that's held past a gap" {
   var unsaved = UnsavedEvents.new()
   unsaved.note_failure([1, 3], :other, began)
   unsaved.note_failure([5], :disk_full, began + 5s)
   unsaved.forget_saved(ledger_with(each([1, 3], [3, 5], [1, 5])), is_caught_up: true)
-  expect unsaved.stoppage() == Stoppage { since: began, fault: :disk_full }
+  expect unsaved.failure()
+    == Failure { call: "save", since: began, tries: 2, reason: "the disk is full" }
 
   unsaved.forget_saved(ledger_with([1, 3, 5]), is_caught_up: false)
-  expect unsaved.stoppage() is none
+  expect unsaved.failure() is none
 }
 
-test "once memory has been full, a stoppage lasts until there's nothing more to save" {
+test "once memory has been full, a failure lasts until there's nothing more to save" {
   var unsaved = UnsavedEvents.new()
   unsaved.note_failure([1], :memory_full, began)
   unsaved.forget_saved(ledger_with([1]), is_caught_up: false)
   unsaved.note_failure([2], :memory_full, began + 5s)
   unsaved.forget_saved(ledger_with([1, 2]), is_caught_up: false)
-  expect unsaved.stoppage()?.since == began
+  expect unsaved.failure()?.since == began
 
   unsaved.forget_saved(ledger_with([1, 2]), is_caught_up: true)
-  expect unsaved.stoppage() is none
+  expect unsaved.failure() is none
 }

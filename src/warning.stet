@@ -1,9 +1,8 @@
 // The warning on a sheet that its numbers may be behind.
-import ./calls { Calls }
 import ./event { Seq }
+import ./failure { current_failures }
 import ./ledger { Ledger }
 import ./soundness { lacks_next_event }
-import ./unsaved { Unsaved }
 
 // How many times the warning has been seen to turn on or off, so it's odd while the warning is on.
 // Streams watch this and not the warning itself, which may come and go between two of their checks,
@@ -26,7 +25,7 @@ pub type Look { flips: Int, is_failing: Bool }
 // newer than it. Then looks that overlap count one flip once, in whatever order they end.
 pub fn Look.begin() -> Look {
   flips = Flips.count()
-  Look { flips, is_failing: Calls.any_is_failing() or Unsaved.stoppage() is not none }
+  Look { flips, is_failing: not current_failures().is_empty() }
 }
 
 pub fn Look.is_stale(self, ledger: Ledger) -> Bool {

@@ -1,5 +1,5 @@
-import ./calls { Board }
-import ./unsaved { UnsavedEvents }
+import ./calls { Board, Calls }
+import ./unsaved { Unsaved, UnsavedEvents }
 
 with Calls = Board.new(), Unsaved = UnsavedEvents.new(), Flips = FlipCount.new()
 
