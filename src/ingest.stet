@@ -9,8 +9,9 @@ import server/jobs { Queue }
 import server/rules
 import server/saved_state { Tx }
 import ./catch_up { CatchUp }
+import ./decode { Delivery }
 import ./event { Seq, max_seq }
-import ./provider { Delivery, Provider }
+import ./provider { Provider }
 import ./state { State, database }
 import ./unsaved { Unsaved, while_saving }
 
