@@ -4,11 +4,10 @@ import semaphore
 import settings
 import tasks
 import web
-import ./calls { Call, Calls, Fault, PageSize, Window, full_page }
-import ./decode { Delivery, parse_page }
+import ./calls { Call, Calls, PageSize, Window, full_page }
+import ./decode { Delivery }
+import ./download { Miss, call_time_limit, read_page }
 import ./event { Seq }
-
-const call_time_limit = 5s
 
 // Two tasks call /events, and a wait that's given to one is for both. They take turns, since a
 // refusal whose body stalls is only seen seconds after its headers came.
@@ -51,7 +50,7 @@ fn Provider.fetch(self, call: Call, wanted: Window, path: fn(PageSize) -> Url) -
     heed_wait(call)
     size = min(wanted.size, Calls.health(call).size_from(wanted.from, Clock.now()))
     asked = Window { ..wanted, size }
-    delivery = @read_page(path(size)) catch Miss { fault, problem } {
+    delivery = read_page(@api, path(size)) catch Miss { fault, problem } {
       if tasks.is_canceled() { fail problem }
       tries_again = Calls.note_failure(call, asked, fault, Clock.now())
       if problem.wait() > 0s {
@@ -74,56 +73,10 @@ fn Provider.fetch(self, call: Call, wanted: Window, path: fn(PageSize) -> Url) -
   }
 }
 
-data Miss { fault: Fault, problem: error.Error }
-
-// Work that runs out of memory is stopped outright, so this is isolated to find out about that.
-fn Provider.read_page(self, path: Url) -> Delivery fails Miss {
-  tasks.isolated(() => {
-    sent = @get(path) catch failure { failure }
-    fault = fault_if_unread(sent)
-    parse_page(sent.require_success(web.Request {}).body) catch problem {
-      fail Miss { fault, problem }
-    }
-  }) catch tasks.StopReport(stop) {
-    fault: Fault = if stop.reason is :memory { :no_room } else { :bad_page }
-    fail Miss { fault, problem: error.other("reading the provider's page was stopped: {stop}") }
-  }
-}
-
-// Without `truncate_body`, a refusal whose body isn't whole would lose its Retry-After. With it,
-// `send` would read 16 MiB of a page that's declared to be larger, so this reads the body itself.
-fn Provider.get(self, path: Url) -> web.SendResult fails web.SendResult {
-  request = web.Request { truncate_body: true }
-  var call = @api.open(path, request, time_limit: call_time_limit)
-  too_large = web.SendResult.too_large(call.response.status, :body)
-  if (call.response.content_length() else 0) > request.max_body { return too_large }
-
-  var body = List<u8>(), piece = List<u8>()
-  while call.next(edit piece) { body.extend(piece) }
-  if call.response.truncated {
-    too_large
-  } else {
-    :response(web.Response { ..call.response, body })
-  }
-}
-
 fn heed_wait(call: Call) fails error.Error {
   while Calls.health(call).not_before is some(time) and time > Clock.monotonic() {
     if tasks.sleep(time - Clock.monotonic()) is not :woke {
       fail error.other("stopped while waiting to call the provider")
     }
-  }
-}
-
-// What's to blame if no page can be read from this result.
-fn fault_if_unread(sent: web.SendResult) -> Fault {
-  if sent.status() is some(status) and status is not 200..=299 { return :status(status) }
-  match sent {
-    :response(_) => :bad_page
-    :too_large(_, _) => :too_large
-    :timed_out | :truncated(_, :timed_out | :stalled | :out_of_time) => :too_slow
-    :truncated(_, _) => :cut_off
-    :not_sent(_) | :invalid(_) => :no_connection
-    :lost(_) | :canceled(_) => :hung_up
   }
 }
