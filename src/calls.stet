@@ -3,6 +3,13 @@ import ./failure { Failure }
 
 pub type Call = live | events
 
+// One value for each call. Unlike a Map, it never needs more memory, which may be full.
+pub data PerCall<T> { live: T, events: T }
+
+pub fn PerCall.of(self, call: Call) -> edit T {
+  if call is :live { @live } else { @events }
+}
+
 // The most events that are asked for in one call.
 pub const full_page = 500
 pub type PageSize = Int where 1 <= it <= full_page
@@ -55,10 +62,8 @@ pub type Health {
   pub readonly page_size: PageSize = full_page,
   failure: Failure? = none,
   one_event_failed: Bool = false,  // whether the latest try failed, though it was for just one
-  pub readonly not_before: MonotonicTime? = none,  // when the provider's latest wait ends
   last_read: Window? = none,
   may_grow_at: Moment? = none,  // It only holds back a page that starts where `last_read` did.
-  skip_logged: (Int, Moment)? = none,  // where the page started, and when
 }
 
 // A gap has the same page asked for again and again, which would keep growing into a broken event.
@@ -123,21 +128,8 @@ fn Health.note_failure(edit self, call: Call, asked: Window, fault: Fault, now: 
   fault.is_of_page() and asked.size > 1 and now - failure.since < time_for_extra_tries
 }
 
-const time_between_skip_logs = 30s
-
-// For a page that had events with no number. Returns whether to log that, which isn't done each
-// time that the same page is asked for.
-fn Health.note_skip(edit self, from: Int, now: Moment) -> Bool {
-  if @skip_logged is some((place, time)) and place == from and now - time < time_between_skip_logs {
-    return false
-  }
-
-  @skip_logged = (from, now)
-  true
-}
-
 // It's only kept in memory, and all tasks and cores share it.
-pub locked port Calls = Board { health, failures, note_success, note_failure, note_skip, put_off }
+pub locked port Calls = Board { health, failures, note_success, note_failure }
 
 pub type Board { live: Health = Health {}, events: Health = Health {} }
 
@@ -166,13 +158,4 @@ pub fn Board.note_success(edit self, call: Call, asked: Window) {
 
 pub fn Board.note_failure(edit self, call: Call, asked: Window, fault: Fault, now: Moment) -> Bool {
   @health_to_edit(call).note_failure(call, asked, fault, now)
-}
-
-pub fn Board.note_skip(edit self, call: Call, from: Int, now: Moment) -> Bool {
-  @health_to_edit(call).note_skip(from, now)
-}
-
-pub fn Board.put_off(edit self, call: Call, until: MonotonicTime) {
-  edit health = @health_to_edit(call)
-  health.not_before = max(health.not_before else until, until)
 }

@@ -12,8 +12,10 @@ import server/http
 import server/saved_state
 import ./calls { Board, Calls }
 import ./ingest
-import ./provider { Provider, RangeTurn }
+import ./provider { Provider }
+import ./retry_after { RangeTurn, WaitEnds, Waits }
 import ./routes
+import ./skip_log { LoggedPages, SkipLog }
 import ./state { database }
 import ./unsaved { Unsaved, UnsavedEvents }
 import ./warning { FlipCount, Flips }
@@ -39,7 +41,9 @@ fn main() {
   provider = Provider.from_settings()
   with saved_state.Store = database.open(),
       Calls = Board.new(),
+      Waits = WaitEnds.new(),
       RangeTurn = semaphore.Semaphore.new(1),
+      SkipLog = LoggedPages.new(),
       Unsaved = UnsavedEvents.new(),
       Flips = FlipCount.new() {
     cores.each(config.core_count(port), _ => {

@@ -8,10 +8,8 @@ import ./calls { Call, Calls, PageSize, Window, full_page }
 import ./decode { Delivery }
 import ./download { Miss, call_time_limit, read_page }
 import ./event { Seq }
-
-// Two tasks call /events, and a wait that's given to one is for both. They take turns, since a
-// refusal whose body stalls is only seen seconds after its headers came.
-pub locked port RangeTurn = semaphore.Semaphore
+import ./retry_after { RangeTurn }
+import ./skip_log { log_skipped }
 
 pub type Provider { api: web.Client }
 
@@ -47,16 +45,15 @@ pub fn Provider.range(self, from: Seq, to: Seq) -> Delivery {
 // wait, this does so before it fails, so that no caller is back too soon.
 fn Provider.fetch(self, call: Call, wanted: Window, path: fn(PageSize) -> Url) -> Delivery {
   loop {
-    heed_wait(call)
+    retry_after.heed(call)
     size = min(wanted.size, Calls.health(call).size_from(wanted.from, Clock.now()))
     asked = Window { ..wanted, size }
     delivery = read_page(@api, path(size)) catch Miss { fault, problem } {
       if tasks.is_canceled() { fail problem }
       tries_again = Calls.note_failure(call, asked, fault, Clock.now())
       if problem.wait() > 0s {
-        Log.line("the provider said to wait {problem.wait()}")
-        Calls.put_off(call, Clock.monotonic() + problem.wait())
-        heed_wait(call)
+        retry_after.note(call, problem.wait())
+        retry_after.heed(call)
       }
 
       if not tries_again { fail problem }
@@ -65,18 +62,7 @@ fn Provider.fetch(self, call: Call, wanted: Window, path: fn(PageSize) -> Url) -
     }
 
     Calls.note_success(call, asked)
-    if delivery.skipped is some(reason) and Calls.note_skip(call, asked.from, Clock.now()) {
-      Log.line("skipping a page's events that have no sequence number: {reason}")
-    }
-
+    if delivery.skipped is some(reason) { log_skipped(call, asked.from, reason) }
     return delivery
-  }
-}
-
-fn heed_wait(call: Call) fails error.Error {
-  while Calls.health(call).not_before is some(time) and time > Clock.monotonic() {
-    if tasks.sleep(time - Clock.monotonic()) is not :woke {
-      fail error.other("stopped while waiting to call the provider")
-    }
   }
 }
