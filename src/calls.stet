@@ -1,5 +1,5 @@
 // How each of the provider's two calls has been going, and so how much to ask of it next.
-import ./failure { Failure }
+import ./failure { FailedTry, Failure }
 
 pub type Call = live | events
 
@@ -94,7 +94,7 @@ fn Health.note_success(edit self, asked: Window) {
 
 // Returns whether to try again at once, with a smaller page.
 fn Health.note_failure(edit self, call: Call, asked: Window, fault: Fault, now: Moment) -> Bool {
-  claim @failure?.reason == fault.reason()
+  claim @failure?.latest == FailedTry.call(call, fault)
   claim @failure?.since == ((old self).failure?.since else now)
   claim @failure?.tries == ((old self).failure?.tries else 0) + 1
 
@@ -113,7 +113,7 @@ fn Health.note_failure(edit self, call: Call, asked: Window, fault: Fault, now: 
     }
   }
 
-  failure = Failure.after(@failure, call.name, fault.reason(), now)
+  failure = Failure.after(@failure, :call(call, fault), now)
   @failure = failure
   @one_event_failed = asked.size == 1
   if fault.is_of_page() or failure.tries >= tries_before_blaming_the_page {

@@ -30,7 +30,10 @@ data ShownFailure { call: Text, since: time.Timestamp, reason: Text }
 
 fn ShownFailure.new(failure: Failure) -> ShownFailure {
   since = time.Timestamp.of(failure.since.round_down(1s))
-  ShownFailure { call: failure.call, since, reason: failure.reason }
+  match failure.latest {
+    :call(call, fault) => ShownFailure { call: call.name, since, reason: fault.reason() }
+    :save(fault) => ShownFailure { call: "save", since, reason: fault.reason }
+  }
 }
 
 data FeedStatus {

@@ -17,25 +17,20 @@ pub table SaveFault | reason: Str {
 // It's only kept in memory, and all tasks and cores share it.
 pub locked port Unsaved = UnsavedEvents { failure, note_failure, forget_saved }
 
-pub type UnsavedEvents {
-  seqs: Set<Seq> = Set(),
-  latest: Failure? = none,
-  was_memory_full: Bool = false,  // at the latest try that failed
-}
-  claim @seqs.is_empty() or @latest is not none
+pub type UnsavedEvents { seqs: Set<Seq> = Set(), run: Failure? = none }
+  claim @seqs.is_empty() or @run is not none
 
 pub fn UnsavedEvents.new() -> UnsavedEvents { UnsavedEvents {} }
 
-pub fn UnsavedEvents.failure(self) -> Failure? { @latest }
+pub fn UnsavedEvents.failure(self) -> Failure? { @run }
 
 pub fn UnsavedEvents.note_failure(edit self, seqs: [Seq], fault: SaveFault, now: Moment) {
   claim every seq: Seq { @seqs.has(seq) == ((old @seqs).has(seq) or seqs.has(seq)) }
-  claim if old @latest is some(failure) { @latest?.since == failure.since }
+  claim if old @run is some(failure) { @run?.since == failure.since }
 
   if seqs.is_empty() { return }
   @seqs.extend(seqs)
-  @latest = Failure.after(@latest, "save", fault.reason, now)
-  @was_memory_full = fault is :memory_full
+  @run = Failure.after(@run, :save(fault), now)
 }
 
 // This goes by the ledger, since a save that failed may have been made, by this task or another.
@@ -44,14 +39,15 @@ pub fn UnsavedEvents.forget_saved(edit self, ledger: Ledger, is_caught_up: Bool)
     @seqs.has(seq) == ((old @seqs).has(seq) and ledger.is_unsaved_or_due(seq))
   }
 
-  claim @latest is none or @latest == old @latest
-  claim if @seqs.is_empty() and is_caught_up { @latest is none }
+  claim @run is none or @run == old @run
+  claim if @seqs.is_empty() and is_caught_up { @run is none }
 
   @seqs.retain(seq => ledger.is_unsaved_or_due(seq))
 
   // Memory that's full still lets a page in now and then, so one page doesn't show that there's
   // room.
-  if @seqs.is_empty() and (is_caught_up or not @was_memory_full) { @latest = none }
+  was_memory_full = @run?.latest is some(:save(:memory_full))
+  if @seqs.is_empty() and (is_caught_up or not was_memory_full) { @run = none }
 }
 
 // A disk that has hung gives no error.

@@ -12,8 +12,7 @@ test "a failure lasts until the last of its events is saved, even one that's hel
   unsaved.note_failure([1, 3], :other, began)
   unsaved.note_failure([5], :disk_full, began + 5s)
   unsaved.forget_saved(ledger_with(each([1, 3], [3, 5], [1, 5])), is_caught_up: true)
-  expect unsaved.failure()
-    == Failure { call: "save", since: began, tries: 2, reason: "the disk is full" }
+  expect unsaved.failure() == Failure { since: began, tries: 2, latest: :save(:disk_full) }
 
   unsaved.forget_saved(ledger_with([1, 3, 5]), is_caught_up: false)
   expect unsaved.failure() is none
