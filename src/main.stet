@@ -10,8 +10,9 @@ import server/auth
 import server/config
 import server/http
 import server/saved_state
-import ./calls { Board, Calls }
+import ./calls { CallFailures, Calls }
 import ./ingest
+import ./page_size { PageSizes, Sizers }
 import ./provider { Provider }
 import ./retry_after { RangeTurn, WaitEnds, Waits }
 import ./routes
@@ -40,7 +41,8 @@ fn main() {
   http_config.validate(host)
   provider = Provider.from_settings()
   with saved_state.Store = database.open(),
-      Calls = Board.new(),
+      Calls = CallFailures.new(),
+      PageSizes = Sizers.new(),
       Waits = WaitEnds.new(),
       RangeTurn = semaphore.Semaphore.new(1),
       SkipLog = LoggedPages.new(),

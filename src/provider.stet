@@ -1,13 +1,14 @@
-// The data provider's API, as README.md describes it.
+// The data provider's API, as README.md describes it, and when a call is tried again.
 import error
 import semaphore
 import settings
 import tasks
 import web
-import ./calls { Call, Calls, PageSize, Window, full_page }
+import ./calls { Call, Calls }
 import ./decode { Delivery }
 import ./download { Miss, call_time_limit, read_page }
 import ./event { Seq }
+import ./page_size { PageSize, PageSizes, Window, full_page }
 import ./retry_after { RangeTurn }
 import ./skip_log { log_skipped }
 
@@ -46,11 +47,13 @@ pub fn Provider.range(self, from: Seq, to: Seq) -> Delivery {
 fn Provider.fetch(self, call: Call, wanted: Window, path: fn(PageSize) -> Url) -> Delivery {
   loop {
     retry_after.heed(call)
-    size = min(wanted.size, Calls.health(call).size_from(wanted.from, Clock.now()))
+    size = min(wanted.size, PageSizes.size_from(call, wanted.from, Clock.now()))
     asked = Window { ..wanted, size }
     delivery = read_page(@api, path(size)) catch Miss { fault, problem } {
       if tasks.is_canceled() { fail problem }
-      tries_again = Calls.note_failure(call, asked, fault, Clock.now())
+      now = Clock.now()
+      run = Calls.note_failure(call, fault, now)
+      tries_again = PageSizes.note_failure(call, asked, fault, run, now)
       if problem.wait() > 0s {
         retry_after.note(call, problem.wait())
         retry_after.heed(call)
@@ -61,7 +64,8 @@ fn Provider.fetch(self, call: Call, wanted: Window, path: fn(PageSize) -> Url) -
       continue
     }
 
-    Calls.note_success(call, asked)
+    Calls.note_success(call)
+    PageSizes.note_success(call, asked)
     if delivery.skipped is some(reason) { log_skipped(call, asked.from, reason) }
     return delivery
   }

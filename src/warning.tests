@@ -1,7 +1,7 @@
-import ./calls { Board, Calls }
+import ./calls { CallFailures, Calls }
 import ./unsaved { Unsaved, UnsavedEvents }
 
-with Calls = Board.new(), Unsaved = UnsavedEvents.new(), Flips = FlipCount.new()
+with Calls = CallFailures.new(), Unsaved = UnsavedEvents.new(), Flips = FlipCount.new()
 
 test "looks that overlap count one flip once, whichever ends first" {
   (slow, first, second) = (Look.begin(), Look.begin(), Look.begin())
