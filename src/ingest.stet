@@ -1,5 +1,4 @@
 // Brings the provider's events into the ledger.
-import backoff
 import error
 import settings
 import tasks
@@ -11,13 +10,10 @@ import server/saved_state { Tx }
 import ./catch_up { CatchUp }
 import ./decode { Delivery }
 import ./event { Seq, max_seq }
+import ./pace { EndCheck, Outcome, Pace, Polling, end_check_interval, longest_retry_delay }
 import ./provider { Provider }
 import ./state { State, database }
 import ./unsaved { Unsaved, while_saving }
-
-const poll_interval = 500ms
-const end_check_interval = 30s
-const longest_retry_delay = 10s
 
 // The most events that one change saves or applies, since other changes wait for it.
 const batch_size = 500
@@ -29,45 +25,42 @@ pub fn add_tasks(edit router: http.Router<()>) {
     try_timeout: forever,  // A try includes any wait that the provider asks for.
   }
 
-  router.background(() => keep_trying("follow the live feed", poll))
-  router.background(() => keep_trying("count held events", apply_held_events))
-  router.background(() => keep_checking_the_end())
+  router.background(() => keep_trying("follow the live feed", Polling {}, poll))
+  router.background(() => keep_trying("count held events", Polling {}, apply_held_events))
+  router.background(() => {
+    if tasks.sleep(end_check_interval) is not :woke { return }
+    keep_trying("check for events that the live feed dropped", EndCheck.resting, check_the_end)
+  })
+
   router.background(
     () => CatchUp {}.run(database, :exact, _ => fill_gap(), keep_catching_up, options)
   )
 }
 
-// Repeats a step until the server stops, with no pause while it returns true.
-fn keep_trying(purpose: Literal, step: fn() -> Bool fails error.Error) {
-  var failures = 0
+// Repeats a step until the server stops.
+fn keep_trying<P: Pace>(purpose: Literal, take pace: P, step: fn() -> Outcome fails error.Error) {
   loop {
-    pause = {
-      has_advanced = step()
-      failures = 0
-      if has_advanced { 0s } else { poll_interval }
-    } catch e {
+    outcome = step() catch e {
       if tasks.is_canceled() { return }
       Log.line("couldn't {purpose}: {e}")
-      failures += 1
-      backoff.delay_after(failures, poll_interval, longest_retry_delay)
+      Outcome.failed(e.wait())
     }
 
-    if tasks.sleep(pause) is not :woke { return }
+    if tasks.sleep(pace.pause_after(outcome, Clock.monotonic())) is not :woke { return }
   }
 }
 
-// Reads one page, and returns whether more events have been applied since it asked.
-fn poll() -> Bool fails error.Error {
+// Reads one page. Events that are only held aren't progress, since the same page would come again.
+fn poll() -> Outcome fails error.Error {
   // This asks from the last event applied and not the highest seen, so that one event with a wildly
   // wrong number can't hide all that follow it.
   position = database.state().ledger.applied_through
   _ = save(settings.Given<Provider>.get().live(position))
-  database.state().ledger.applied_through > position
+  if database.state().ledger.applied_through > position { :progress } else { :no_progress }
 }
 
-// Applies a batch, and returns whether there was one. This has a task of its own, since each of the
-// others may be waiting for the provider.
-fn apply_held_events() -> Bool fails error.Error {
+// This has a task of its own, since each of the others may be waiting for the provider.
+fn apply_held_events() -> Outcome fails error.Error {
   claim never uses web.Http
 
   ready = database.state().ledger.next_ready()
@@ -78,42 +71,18 @@ fn apply_held_events() -> Bool fails error.Error {
   }
 
   Unsaved.forget_saved(database.state().ledger, is_caught_up: false)
-  ready is not none
+  if ready is none { :no_progress } else { :progress }
 }
 
 // If the live feed drops its latest events, no gap shows until another comes, perhaps days later.
-fn keep_checking_the_end() {
-  var pause = end_check_interval
-  var found_at: MonotonicTime? = none  // It's set while the latest page that was read had news.
-  while tasks.sleep(pause) is :woke {
-    // While events are held, the catch-up job is asking for the next one.
-    if database.state().ledger.holds_events() {
-      pause = if found_at is none { end_check_interval } else { poll_interval }
-      continue
-    }
+fn check_the_end() -> Outcome fails error.Error {
+  // While events are held, the catch-up job is asking for the next one.
+  if database.state().ledger.holds_events() { return :put_off }
 
-    pause = {
-      found_at = if ask_for_later_events() { Clock.monotonic() } else { none }
-      if found_at is none { end_check_interval } else { 0s }
-    } catch e {
-      if tasks.is_canceled() { return }
-      Log.line("couldn't check for events that the live feed dropped: {e}")
-      pause_after_failure(found_at, waited: e.wait())
-    }
-  }
-}
-
-// More events may follow those that were found, so a check that then fails is soon made again. Its
-// pauses double, and are back to the usual length within an outage's first minute.
-fn pause_after_failure(found_at: MonotonicTime?, waited: Duration) -> Duration {
-  time = found_at else return end_check_interval
-  max((Clock.monotonic() - time).clamp(poll_interval, end_check_interval) - waited, 0s)
-}
-
-// Returns whether it found any. Even a short page may not be all that the provider has.
-fn ask_for_later_events() -> Bool fails error.Error {
-  next = Seq.of(database.state().ledger.applied_through + 1) else return false
-  save(settings.Given<Provider>.get().range(next, max_seq))
+  // Even a short page may not be all that the provider has.
+  next = Seq.of(database.state().ledger.applied_through + 1) else return :no_progress
+  taken_in = save(settings.Given<Provider>.get().range(next, max_seq))
+  if taken_in > 0 { :progress } else { :no_progress }
 }
 
 // Fails, and so is tried again later, unless the first missing event arrives.
@@ -131,16 +100,16 @@ fn keep_catching_up(edit state: State, edit _tx: Tx, _job: Text, _outcome: ()) {
   state.ledger.apply_ready(batch_size)
 }
 
-// Returns whether the page had news. It's safe to save the same events again, or from several tasks
-// at once.
-fn save(delivery: Delivery) -> Bool {
+// Returns how many of the page's events were unsaved or due. It's safe to save the same events
+// again, or from several tasks at once.
+fn save(delivery: Delivery) -> Size {
   to_take_in = database.state().ledger.unsaved_or_due(delivery.events.keys())
   for batch in to_take_in.chunks(batch_size) {
     while_saving(to_take_in, () => save_batch(delivery, batch))
   }
 
   Unsaved.forget_saved(database.state().ledger, is_caught_up: to_take_in.is_empty())
-  not to_take_in.is_empty()
+  to_take_in.size
 }
 
 fn save_batch(delivery: Delivery, seqs: [Seq]) {
