@@ -1,4 +1,7 @@
 // Brings the provider's events into the ledger.
+//
+// An event is saved as held, and is applied in its turn. `apply_held_events` is what makes sure of
+// that. `save_batch` and `keep_catching_up` also apply a batch, each to avoid needless work.
 import error
 import settings
 import tasks
@@ -95,7 +98,9 @@ fn fill_gap() fails error.Error {
   }
 }
 
-// This runs in the change that removes the job. If events are still held, the store adds another.
+// This runs in the change that removes the job. If events are still held, the store adds another,
+// which starts at once. So if this applied none, a backlog that's longer than a batch would have
+// the job saved and removed again and again, until `apply_held_events` next woke.
 fn keep_catching_up(edit state: State, edit _tx: Tx, _job: Text, _outcome: ()) {
   state.ledger.apply_ready(batch_size)
 }
@@ -112,6 +117,8 @@ fn save(delivery: Delivery) -> Size {
   to_take_in.size
 }
 
+// Applying them in the same change means that events which come in order are never seen as held,
+// and need no catch-up job.
 fn save_batch(delivery: Delivery, seqs: [Seq]) {
   database.change(rules.no_caller(), (state, tx) => {
     for seq in seqs {
