@@ -1,7 +1,7 @@
 // The events that are behind a match's changes.
 import json { Json }
 import server/store
-import ./counts { players_in }
+import ./counts { any_player }
 import ./event { MatchId, Minute, Play, PlayerId, Seq }
 import ./ledger { Entry, Ledger, Span }
 
@@ -43,8 +43,7 @@ fn as_cause(seq: Seq, entry: Entry, span: Span, player: Text?) -> Cause? {
   retracted_by = entry.retracted_by(span.at)
   if (retracted_by else seq) <= span.since { return none }
   play = entry.indexed_play()
-  (first, second) = players_in(play.action)
-  if player is not none and first != player and second != player { return none }
+  if player is some(id) and not any_player(play.action, named => named == id) { return none }
   describe(seq, play, retracted_by)
 }
 

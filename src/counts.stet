@@ -10,19 +10,27 @@ pub data Counts {
   mentions: Int = 0,  // the plays that name the player at all
 }
 
-// Returns the player that an action is about, and then a different one if it names two.
-pub fn players_in(action: Action) -> (PlayerId?, PlayerId?) {
+// Visits each player that an action names, once, even if it names them twice.
+pub inline fn for_each_player(action: Action, visit: fn(PlayerId)) {
+  (first, second) = players_in(action)
+  if first is some(player) { visit(player) }
+  if second is some(player) and second != first { visit(player) }
+}
+
+pub fn any_player(action: Action, test: fn(PlayerId) -> Bool) -> Bool {
+  var is_found = false
+  for_each_player(action, player => if test(player) { is_found = true })
+  is_found
+}
+
+fn players_in(action: Action) -> (PlayerId?, PlayerId?) {
   match action {
     :pass(solo) | :shot(solo) | :lineup(solo) => (solo.player, none)
     :foul(foul) => (foul.player, none)
-    :goal(goal) => pair(goal.scorer, goal.assist)
-    :substitution(change) => pair(change.off, change.on)
+    :goal(goal) => (goal.scorer, goal.assist)
+    :substitution(change) => (change.off, change.on)
     :marker(_) | :other => (none, none)
   }
-}
-
-fn pair(first: PlayerId, second: PlayerId?) -> (PlayerId?, PlayerId?) {
-  if second == first { (first, none) } else { (first, second) }
 }
 
 // Counts an action that names `player`, with a `step` of 1, or takes it back, with -1.

@@ -2,7 +2,7 @@
 import error
 import json { Json, RawJson }
 import tasks
-import ./counts { players_in }
+import ./counts { any_player }
 import ./event {
   Action, Event, Foul, Goal, Marker, MatchId, Minute, Play, PlayerId, Seq, Substitution, TypeName,
 }
@@ -72,8 +72,7 @@ fn parse_event(seq: Seq, raw: RawJson) -> Event {
 
   Setting { match_id, minute } = raw.decode<Setting>()
   action = parse_action(kind, raw)
-  (first, second) = players_in(action)
-  if is_garbled(match_id) or is_garbled(first else "") or is_garbled(second else "") {
+  if is_garbled(match_id) or any_player(action, id => is_garbled(id)) {
     fail error.other("it has an id that isn't valid Unicode")
   }
 

@@ -2,7 +2,7 @@
 // Only this module's functions can change them.
 import json { Json }
 import server/store
-import ./counts { Counts, players_in }
+import ./counts { Counts, for_each_player }
 import ./event { Event, MatchId, Minute, Play, PlayerId, Seq, max_seq }
 import ./minutes { player_joining, player_leaving }
 import ./soundness {
@@ -45,9 +45,7 @@ pub EntryIndexes is store.Indexes<Seq, Entry> {
     if entry.event is :unreadable { @unreadable.add(seq) }
     :play(play) = entry.event else return
     @clock.add((play.match_id, play.minute))
-    (first, second) = players_in(play.action)
-    if first is some(player) { @named.add((play.match_id, player)) }
-    if second is some(player) { @named.add((play.match_id, player)) }
+    for_each_player(play.action, player => @named.add((play.match_id, player)))
     if player_leaving(play.action) is some(player) { @moves.add((play.match_id, player)) }
     if player_joining(play.action) is some(player) { @moves.add((play.match_id, player)) }
   }
@@ -145,9 +143,7 @@ fn Ledger.retract(edit self, target: Seq, by: Seq) {
 
 // Adds a play to its players' totals, with a `step` of 1, or takes it back, with -1.
 fn Ledger.count(edit self, play: Play, step: Int) {
-  (first, second) = players_in(play.action)
-  if first is some(player) { @count_for(play, player, step) }
-  if second is some(player) { @count_for(play, player, step) }
+  for_each_player(play.action, player => @count_for(play, player, step))
   @revisions.put(play.match_id, @applied_through)
 }
 

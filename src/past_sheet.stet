@@ -1,6 +1,6 @@
 // A match's sheet as it stood at an earlier point in the feed. It's worked out by undoing what has
 // happened to the match since, which for a report is usually a few corrections.
-import ./counts { Counts, players_in }
+import ./counts { Counts, for_each_player }
 import ./event { MatchId, Minute, Play, PlayerId, max_seq }
 import ./ledger { Ledger, Position, Span }
 import ./minutes { spell_end, spell_start }
@@ -44,14 +44,9 @@ pub fn net_counts(ledger: Ledger, match_id: MatchId, span: Span) -> Map<PlayerId
 
 fn add_plays(edit totals: Map<PlayerId, Counts>, plays: [Play], step: Int) {
   for play in plays {
-    (first, second) = players_in(play.action)
-    if first is some(id) {
+    for_each_player(play.action, id => {
       totals.get_or_insert(id, Counts {}).add(play.action, id, step)
-    }
-
-    if second is some(id) {
-      totals.get_or_insert(id, Counts {}).add(play.action, id, step)
-    }
+    })
   }
 }
 
@@ -87,9 +82,7 @@ pub fn Past.minutes(self, ledger: Ledger, player: PlayerId) -> Minute? {
 fn by_player(plays: [Play]) -> Map<PlayerId, List<Play>> {
   var named = Map<PlayerId, List<Play>>()
   for play in plays {
-    (first, second) = players_in(play.action)
-    if first is some(player) { named.get_or_insert(player, []).push(play) }
-    if second is some(player) { named.get_or_insert(player, []).push(play) }
+    for_each_player(play.action, player => named.get_or_insert(player, []).push(play))
   }
 
   named
