@@ -97,7 +97,7 @@ fn span_of(ledger: Ledger, since: Point?, at: Point?) -> Span {
 // A match is only found once one of its events has been applied.
 fn match_by(ledger: Ledger, id: WithSlashes, at: Position) -> MatchId {
   match_id = error.found(MatchId.of(id.text))
-  if ledger.revision_at(match_id, at) == 0 { fail error.not_found() }
+  if not ledger.has_match(match_id, at) { fail error.not_found() }
   match_id
 }
 
@@ -115,8 +115,7 @@ fn show_match(_: Anyone, request: Request, id: WithSlashes, query: SheetQuery) -
       return ShownSheet { sheet: Flat(sheet_at(state.ledger, match_by(state.ledger, id, at), at)) }
     }
 
-    match_id = error.found(MatchId.of(id.text))
-    if not state.ledger.revisions.has(match_id) { fail error.not_found() }
+    match_id = match_by(state.ledger, id, state.ledger.applied_through)
     ShownSheet {
       sheet: Flat(sheet_for(state.ledger, match_id)),
       stale: look.is_stale(state.ledger),
