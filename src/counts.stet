@@ -17,10 +17,10 @@ pub inline fn for_each_player(action: Action, visit: fn(PlayerId)) {
   if second is some(player) and second != first { visit(player) }
 }
 
-pub fn any_player(action: Action, test: fn(PlayerId) -> Bool) -> Bool {
-  var is_found = false
-  for_each_player(action, player => if test(player) { is_found = true })
-  is_found
+pub inline fn any_player(action: Action, test: fn(PlayerId) -> Bool) -> Bool {
+  (first, second) = players_in(action)
+  if first is some(player) and test(player) { return true }
+  second is some(player) and test(player)
 }
 
 fn players_in(action: Action) -> (PlayerId?, PlayerId?) {

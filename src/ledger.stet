@@ -156,13 +156,11 @@ fn Ledger.count_for(edit self, play: Play, player: PlayerId, step: Int) {
 // Returns the number of the last applied event that concerned the match, or 0 if none has.
 pub fn Ledger.revision(self, match_id: MatchId) -> Position { @revisions.get(match_id) else 0 }
 
-// Whether any of the match's plays had been applied by event `at`, even one that was retracted.
-pub fn Ledger.has_match(self, match_id: MatchId, at: Position) -> Bool {
-  not @entries.all_with_key(it => it.plays, match_id).through(at).limit(1).keys().is_empty()
-}
-
 // Returns what the match's revision was once event `at` had been applied.
 pub fn Ledger.revision_at(self, match_id: MatchId, at: Position) -> Position {
+  latest = @revision(match_id)
+  if latest <= at { return latest }
+
   plays = @entries.all_with_key(it => it.plays, match_id).through(at)
   retracted = @entries.all_by(it => it.retractions).under(match_id).through((match_id, at))
   last_play = plays.reversed().limit(1).keys().first()

@@ -97,7 +97,7 @@ fn span_of(ledger: Ledger, since: Point?, at: Point?) -> Span {
 // A match is only found once one of its events has been applied.
 fn match_by(ledger: Ledger, id: WithSlashes, at: Position) -> MatchId {
   match_id = error.found(MatchId.of(id.text))
-  if not ledger.has_match(match_id, at) { fail error.not_found() }
+  if ledger.revision_at(match_id, at) == 0 { fail error.not_found() }
   match_id
 }
 
