@@ -1,13 +1,17 @@
 # Match event correction ingester
 
-An HTTP service that reads a provider's feed of football events, and keeps each player's goals,
-assists, shots, passes and minutes for each match. It takes retracted events out again, asks the
-provider for any that went missing, and tells open dashboards when the numbers change. It can show
-any earlier sheet, what has changed since, and why.
+This is an HTTP service for a football club's analysts, who want player statistics that match the
+official record even after the data provider corrects its mistakes. It reads the provider's feed of
+numbered events, and keeps each player's goals, assists, shots, passes and minutes for each match,
+on that match's *sheet*. It takes retracted events out again, asks the provider for any that went
+missing, and tells open dashboards when the numbers change. It can also show any earlier sheet, what
+has changed since, and why.
 
 ## Running it
-Build it with `stet build`. This tries it with a file in place of the provider:
+This builds the server and tries it, with a file in place of the provider. In that feed, a goal is
+credited to bo, retracted, and then credited to cy.
 
+    stet build
     mkdir -p tmp/feed
     echo '{"events": [
       {"seq": 1, "type": "goal", "match": "derby", "minute": 9, "scorer": "bo", "assist": "al"},
@@ -15,13 +19,16 @@ Build it with `stet build`. This tries it with a file in place of the provider:
       {"seq": 3, "type": "goal", "match": "derby", "minute": 9, "scorer": "cy"}
     ]}' > tmp/feed/live
     python3 -m http.server 9000 --bind 127.0.0.1 --directory tmp/feed &
-    FEED_URL=http://127.0.0.1:9000 tmp/main &
+    FEED_URL=http://127.0.0.1:9000 DATA=tmp/data tmp/main &
     sleep 3
     curl 127.0.0.1:8080/matches/derby
 
-It prints:
+The last command prints the derby's sheet:
 
     {"match":"derby","revision":3,"elapsed":9,"players":[{"player":"cy","goals":1,"assists":0,"shots":0,"passes":0,"minutes":9}],"stale":false}
+
+Both programs keep running, so that you can try the other examples. Stop them with `kill %1 %2`.
+These environment variables set the server up:
 
 | Setting | Meaning |
 |-|-|
@@ -32,6 +39,9 @@ It prints:
 
 ## Routes
 There's no sign-in, so anyone who can reach the server can read everything. No route writes.
+
+A *gap* is a run of numbers that haven't arrived, though a later one has. Events past a gap are
+saved and *held*, and each is *applied* once all before it have been.
 
 | Route | Reply |
 |-|-|
@@ -63,12 +73,13 @@ isn't known of until it's found, by a later event or by the check that's made ev
 after a restart, trouble isn't known of until a call or a save has failed again.
 
 ## Checking an old report
-Note the sheet's `revision` in the report. Say that one was written on the derby above at revision 1,
-when the goal was still bo's. This brings that sheet back:
+Note the sheet's `revision` in the report. Say that one was written on the derby above at revision
+1, when the goal was still bo's. This brings that sheet back:
 
     curl '127.0.0.1:8080/matches/derby?at=1'
 
-This shows what has changed since, in every match. A line is null if the player wasn't on that sheet:
+This shows what has changed since, in every match. A line is null if the player wasn't on that
+sheet:
 
     curl '127.0.0.1:8080/changes?since=1'
 
@@ -111,8 +122,8 @@ events, and for fewer, down to one, while its pages can't be read.
 Every event has a `seq` and a `type`. All matches share one sequence, which starts at 1, so a gap
 holds up every match. All events but a retraction have a `match` and a whole `minute`. The ids of
 matches and players are texts of 1 to 200 bytes. An optional field may be null, and so may an empty
-list of events. An empty `assist` or `on` means none, as null does. A match's id can't have a control
-character, or a `.` or `..` path segment.
+list of events. An empty `assist` or `on` means none, as null does. A match's id can't have a
+control character, or a `.` or `..` path segment.
 
 | `type` | Other fields |
 |-|-|
@@ -129,97 +140,61 @@ character, or a `.` or `..` path segment.
 - The release before history refuses data that a later one has added to.
 - `stale` is false while a backlog is read, and while events have no usable number.
 - An unreadable retraction leaves its event counted, and only `GET /feed` and the log show it.
-- One wildly high number leaves a gap, and so every sheet stale, for good. A number that's used again
-  is ignored without a report.
+- One wildly high number leaves a gap, and so every sheet stale, for good. A number that's used
+  again is ignored without a report.
 - Gaps are asked for one at a time, so many small ones fill slowly.
-- The provider's Retry-After is heeded on a refusal, which means a status from 400 to 599. A redirect
-  whose body is broken loses its Retry-After.
-- A dashboard that's served from another address needs a proxy in front of both, since a browser won't
-  let it read this server's replies.
+- The provider's Retry-After is heeded on a refusal, which means a status from 400 to 599. A
+  redirect whose body is broken loses its Retry-After, and so does one whose body is whole.
+- A dashboard that's served from another address needs a proxy in front of both, since a browser
+  won't let it read this server's replies.
+- While memory is full, the server may drop a connection, and `save` may leave `failures` for a
+  moment.
 
 ## What's proved, and what's tested
-The proofs start from an empty store, cover every change to it, and take Stet's store at its word.
-They're about events that have been saved, and answers that have yet to be written as JSON. Reading
-the provider's events, and serving those answers, are only tested.
+The proofs cover every change to the saved events, starting from none, and take Stet's store at its
+word. Reading the provider's JSON and serving answers over HTTP are only tested.
 
-An event is *held* from when it's saved until its turn comes, and is then *applied*. It *counts* if
-it's applied and hasn't been retracted.
+These things are proved:
+- **Statistics.** A current sheet's goals, assists, shots and passes equal a fresh count of the
+  match's events that are applied and not retracted. It lists just the players whom those events
+  name, once each, in order of id. Its `revision` rises whenever its players, their numbers or
+  `elapsed` change.
+- **Minutes.** They run from kick-off, or from when the player first came on, until the player was
+  first substituted or sent off, or else until `elapsed`. So they never exceed `elapsed`, or pass a
+  substitution off. A player is taken to have started if they went off before ever coming on, or did
+  both in one minute after taking part in an earlier one.
+- **Repeats.** An event whose number has already arrived changes nothing. No saved event is replaced
+  or removed, `applied_through` never goes back, and no route writes.
+- **Gaps.** Nothing past a gap is counted, and the gap that holds events up is always found. The
+  step that counts held events never calls the provider.
+- **Warnings.** `stale` is true just when there's a gap or a known failure. A failure keeps its
+  `since` until its call succeeds or its events are saved. Noticing each failure and success is only
+  tested.
+- **Page sizes.** From a call's third failure in a row, each failure shrinks its page, down to one
+  event. A success at least doubles it, up to 500. The one exception is a page that was just read
+  and then fails at a larger size, which is kept to the size that worked for the next 30 seconds.
+  That this lasts through later tries, and that the calls use these sizes, are only tested.
+- **History.** Nothing that arrives later alters which events counted at an earlier point, or what
+  had retracted them. The changed lines between two sheets are just those that differ. Building the
+  earlier sheets, finding which matches changed and listing their events are only tested.
 
-Proved of a current sheet:
-- Its goals, assists, shots and passes equal a fresh count of the match's events that count. It lists
-  just the players whom those events name, once each, in order of id.
-- A player's minutes run from kick-off, or from when they first came on. They end when the player was
-  first substituted or sent off, or else at `elapsed`. So they never exceed `elapsed`, or pass a
-  substitution off or a sending off.
-- A player who went off before ever coming on is taken to have started. So is one who first went off
-  and came on in the same minute, if an event at an earlier minute names them.
-- Its `revision` rises whenever its players, their numbers or `elapsed` change. That leaves out
-  `stale`, which can change at the same revision. Telling dashboards is only tested.
-- `stale` is true just when a call or saving is failing, or the next event is missing though a later
-  one has arrived. Knowing whether either is failing, and agreeing with `GET /feed`, are only tested.
+Every save is also checked as it's made, and is refused if it would replace or remove an event, or
+leave one held with no job queued to fill its gap.
 
-Proved of the feed:
-- An event whose number has already arrived changes nothing. No event is ever replaced or removed,
-  `applied_through` never goes back, and no route writes.
-- No event past a gap is counted. A gap is found whenever a held event waits for a missing one, and
-  every number in it is missing.
-- While an event is held, a job to fill the gap is added, unless one is found in the queue. Finding
-  it there, and what it does, are only tested.
-- From a call's third failure in a row, each failure makes its page smaller, down to one event. A
-  success at least doubles it, up to 500. A run of failures keeps the time that it began, until a
-  success ends it. Recording each try against the right call, and then asking for that size, are
-  only tested.
-- That size is only held back for a page that starts where the last one read did. If such a page
-  fails, and was larger than that one, it gets no extra try, and is at once held to the smaller size
-  for 30 seconds. That later tries leave it held is only tested.
-- Once events are noted as unsaved, the failure stays, with the time that it began, until all of them
-  are saved. Noting each save that fails, and showing it, are only tested.
-- The step that counts held events makes no call to the provider. That it's run is only tested.
+These things are only tested, mostly by running the whole server against a simulated provider:
+- Sheets, history and open dashboards agree with a separate model on generated feeds. Answers about
+  history stay the same through corrections and power losses, and their pages miss and repeat
+  nothing.
+- Every event that the provider can send is counted in the end, through gaps, dropped events, slow
+  or broken pages, outages, crashes and disk faults. Held events are counted within seconds of their
+  turn.
+- Retry-After is heeded, and neither an outage nor a broken event floods the provider or the log.
+- `GET /feed` and `stale` agree with each other and with what really failed, and dashboards are told
+  when `stale` changes. No failure shows the provider's token, address or words.
+- Each listed match can be fetched, and bad requests get the statuses given above.
+- The built server handles a season of 120,000 events, a kill, 100 dashboards, the largest page,
+  full memory, and data from the release before history. With 380 matches of 1,800 events, it
+  answers about history in under a second.
 
-Proved of history:
-- Nothing that arrives later alters which events counted at an earlier point, or which retraction had
-  taken one out by then. Working out an earlier sheet or a list of events from them is only tested.
-- The check of `since` and `at` never gives a point past `applied_through`. That each route makes
-  the check, and refuses such a point with 409, is only tested.
-- Given two sheets' lines in order of id, the changed lines are just those that differ, in that
-  order, each with the player's line before and after. Finding which matches changed is only tested.
-
-Checked at every save, which is refused otherwise:
-- The job to fill a gap is found in the queue while any event is held.
-- An event is never replaced or removed.
-
-Only tested:
-- Reading the provider's JSON, saving each event that was read, applying it when its turn comes, and
-  serving a sheet as JSON. Generated feeds go through the whole server, and are compared with a
-  model that plays the match through.
-- That gaps are asked for until they're filled, through outages, crashes and disk faults, and that
-  events dropped from the end of the live feed are found, and then read without a pause.
-- That saved events with none missing before them are counted within seconds, on generated backlogs,
-  whatever the provider does.
-- That `failures` has `save` while the provider's own record shows an event that isn't saved, on
-  generated feeds with a full or failing disk. A hung disk is tested too, and on the built server, a
-  removed data folder and full memory.
-- That every event that the provider can send by itself is counted in the end, and none is skipped
-  for a page that failed. Generated providers are slow, drop events and spoil pages.
-- That pages are full again after an outage, which brings no extra calls after its first minute.
-- That `failures` agrees with the provider's own record of its calls, and has none of its words.
-- That a match that's listed can be fetched, for 1,110 ids made of dots, slashes and the like.
-- That the provider's Retry-After is heeded, for any status from 400 to 599, whether its body is
-  whole, cut off, too large or stalls, and though a gap opens meanwhile.
-- That a repeated bad event doesn't flood the log, nor a broken one past a gap the provider.
-- That an open dashboard is told of each new revision, and so ends up showing a fresh count.
-- That an open dashboard is told when `stale` turns on or off, and not when only its cause changes,
-  and ends up showing the right one, even if it read a warning that was soon over. These use scenes,
-  generated gaps and outages, and dashboards that read at once.
-- The list of matches, and the feed's count of held events and list of unreadable ones.
-- A season of 120,000 events through the built server, with a kill and 100 dashboards. It has
-  substitutions, sendings off and their corrections, and each match's statistics are compared with a
-  fresh count.
-- That a sheet at any point is the one that was shown then, and a fresh count of the events up to it.
-  That the changes between any two points are just how those sheets differ, and the events just those
-  that were applied or retracted. These use generated feeds, and the first two that season too.
-- That a reply about history stays the same through corrections, a gap, an outage and a power loss,
-  and that its pages miss and repeat nothing while events arrive.
-- History on data that the last version without it saved.
-- That replies about history take under a second with 380 matches of 1,800 events, even if every
-  match has a correction that changes nothing, and that events are counted meanwhile.
+To check it all, run `stet prove --thorough` and then `stet test --thorough --scripts`. The tests of
+the whole server are in src/scenes, by subject, and the scripts that run the built one are in test.
