@@ -147,8 +147,8 @@ control character, or a `.` or `..` path segment.
   redirect whose body is broken loses its Retry-After, and so does one whose body is whole.
 - A dashboard that's served from another address needs a proxy in front of both, since a browser
   won't let it read this server's replies.
-- While memory is full, the server may drop a connection, and `save` may leave `failures` for a
-  moment.
+- While memory is full under a limit as low as 24 MB, the server may drop a connection, and `save`
+  may leave `failures` for a moment.
 
 ## What's proved, and what's tested
 The proofs cover every change to the saved events, starting from none, and take Stet's store at its

@@ -60,7 +60,8 @@ def check_removed_folder():
 
 
 def check_full_memory():
-    with server_with_one_pass("full", STET_MEMORY="24M"):
+    """The runtime wants at least eight times the code's size, or it may fail reads once it's full."""
+    with server_with_one_pass("full", STET_MEMORY="40M"):
         publish_passes(600_000)
         assert watch_counting_stop(WATCH_SECONDS)["reason"] == "memory is full"
 
